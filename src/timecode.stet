@@ -1,0 +1,106 @@
+// Time codes, and where they fall in the program.
+
+// The format defines 25 and 30 frames a second. Later tools also write the others.
+pub type FrameRate = Int where it == 24 or it == 25 or it == 30 or it == 50 or it == 60
+
+// A time as it was written, which in a damaged file may not exist.
+pub data Timecode { hours: u8, minutes: u8, seconds: u8, frames: u8 }
+
+pub Timecode is Shown {
+  fn text(self) -> Text {
+    [@hours, @minutes, @seconds, @frames].map(part => Int(part).zero_pad(2)).join(":")
+  }
+}
+
+// Reads HH:MM:SS:FF, or HH:MM:SS for the first frame of that second.
+pub Timecode is FromText {
+  misfit = "must be HH:MM:SS:FF, such as 10:00:00:00"
+
+  fn read(text: Str) -> Timecode? {
+    match text.bytes.split(':').list() {
+      [hours, minutes, seconds] => from_digits(hours, minutes, seconds, "00")
+      [hours, minutes, seconds, frames] => from_digits(hours, minutes, seconds, frames)
+      else => none
+    }
+  }
+}
+
+pub fn from_digits(hours: [u8], minutes: [u8], seconds: [u8], frames: [u8]) -> Timecode? {
+  Timecode {
+    hours: try parse_part(hours),
+    minutes: try parse_part(minutes),
+    seconds: try parse_part(seconds),
+    frames: try parse_part(frames),
+  }
+}
+
+fn parse_part(digits: [u8]) -> u8? { u8.of(try digits.parse_digits(10)) }
+
+pub fn Timecode.exists_at(self, rate: FrameRate) -> Bool {
+  claim result == (@hours <= 23 and @minutes <= 59 and @seconds <= 59 and @frames < rate)
+
+  @hours < 24 and @minutes < 60 and @seconds < 60 and @frames < rate
+}
+
+fn Timecode.frame_count(self, rate: FrameRate) -> Int {
+  ((Int(@hours) * 60 + @minutes) * 60 + @seconds) * rate + @frames
+}
+
+// When a caption is on screen, in milliseconds from the program's start.
+pub type Interval { pub readonly begin_ms: Int, pub readonly end_ms: Int }
+  claim 0 <= @begin_ms < @end_ms
+
+pub type Timing =
+  | whole(Interval)
+  | clipped(Interval)  // It was already on screen at the program's start.
+  | before_start
+  | no_such_time
+  | no_duration
+
+pub data Timeline { rate: FrameRate, start: Timecode }
+
+// How many frames after the program's start a time is. It is negative for an earlier time.
+spec fn Timeline.offset(self, time: Timecode) -> Int {
+  seconds = 3600 * (Int(time.hours) - @start.hours)
+    + 60 * (Int(time.minutes) - @start.minutes)
+    + (Int(time.seconds) - @start.seconds)
+  seconds * @rate + (Int(time.frames) - @start.frames)
+}
+
+spec fn Timeline.is_nearest_ms(self, ms: Int, time: Timecode) -> Bool {
+  -@rate <= 2 * (ms * @rate - 1000 * @offset(time)) <= @rate
+}
+
+pub fn Timeline.timing(self, time_in: Timecode, time_out: Timecode) -> Timing {
+  spec both_exist = time_in.exists_at(@rate) and time_out.exists_at(@rate)
+
+  // A sound subtitle is kept exactly when some of it falls in the program.
+  claim (result is :whole(_) | :clipped(_))
+    == (both_exist and @offset(time_out) > max(@offset(time_in), 0))
+  claim (result is :before_start) == (both_exist and @offset(time_out) <= 0)
+  claim if result is :whole(shown) {
+    @is_nearest_ms(shown.begin_ms, time_in) and @is_nearest_ms(shown.end_ms, time_out)
+  }
+
+  claim if result is :clipped(shown) {
+    @offset(time_in) < 0 and shown.begin_ms == 0 and @is_nearest_ms(shown.end_ms, time_out)
+  }
+
+  if not time_in.exists_at(@rate) or not time_out.exists_at(@rate) { return :no_such_time }
+  begin = @frames_to(time_in)
+  end = @frames_to(time_out)
+  if end <= 0 { return :before_start }
+  if end <= begin { return :no_duration }
+  if begin < 0 {
+    return :clipped(Interval { begin_ms: 0, end_ms: @to_ms(end) })
+  }
+
+  :whole(Interval { begin_ms: @to_ms(begin), end_ms: @to_ms(end) })
+}
+
+fn Timeline.frames_to(self, time: Timecode) -> Int {
+  time.frame_count(@rate) - @start.frame_count(@rate)
+}
+
+// Rounding comes after the start has been subtracted, so that a time is rounded only once.
+fn Timeline.to_ms(self, frames: Int) -> Int { (frames * 1000 + @rate / 2) / @rate }
