@@ -1,0 +1,115 @@
+// Decodes a subtitle's text field into rows of styled text.
+import ./latin { Accent }
+
+// These are in the order of their control codes, 0x00 to 0x07.
+pub type Color = black | red | green | yellow | blue | magenta | cyan | white
+
+pub data Style {
+  color: Color = :white,
+  background: Color = :black,
+  is_italic: Bool = false,
+  is_underlined: Bool = false,
+}
+
+pub data Span { style: Style, text: Text }
+pub type Row = List<Span>
+
+// No row is empty, or begins or ends with a space.
+pub data Decoded {
+  rows: List<Row> = [],
+  unknown_bytes: List<u8> = [],    // Each is shown as the replacement character.
+  has_stray_accent: Bool = false,  // An accent at the end of a row is shown by itself.
+}
+
+// The words alone, on one line.
+pub fn Decoded.plain_text(self) -> Text {
+  @rows.map(row => row.map(span => span.text).join("")).join(" / ")
+}
+
+type Decoder {
+  decoded: Decoded = Decoded {},
+  row: Row = [],
+  style: Style = Style {},
+  accents: List<Accent> = [],  // These are waiting for their letter.
+  is_after_gap: Bool = false,
+}
+
+pub fn decode(field: [u8]) -> Decoded {
+  var decoder = Decoder {}
+  for byte in field { decoder.read(byte) }
+  decoder.end_row()
+  decoder.decoded
+}
+
+fn Decoder.read(edit self, byte: u8) {
+  match byte {
+    0x00..=0x0f | 0x18 | 0x1c | 0x1d => @apply_teletext_code(byte)
+    ' ' => if @accents.is_empty() { @is_after_gap = true } else { @write_accents_alone() }
+    0x80 | 0x81 => @style.is_italic = byte == 0x80
+    0x82 | 0x83 => @style.is_underlined = byte == 0x82
+    0x84 | 0x85 => {}  // Boxing. A player draws its own box behind every caption.
+    0x8a => @end_row()
+    0x8f => {}  // This fills the unused part of a block.
+    else => @read_character(byte)
+  }
+}
+
+// On a teletext page each of these codes takes a cell, so it's often all that separates two words.
+// Those for flashing, boxes, sizes and concealing do nothing more here.
+fn Decoder.apply_teletext_code(edit self, code: u8) {
+  @is_after_gap = true
+  match code {
+    0x00..=0x07 => @style.color = Color.all[code]
+    0x1c => @style.background = :black
+    0x1d => @style.background = @style.color
+    else => {}
+  }
+}
+
+fn Decoder.read_character(edit self, byte: u8) {
+  if latin.accent(byte) is some(accent) {
+    @accents.push(accent)
+    return
+  }
+
+  letter = latin.character(byte)
+  if letter is none { @decoded.unknown_bytes.push_unique(byte) }
+  @write(latin.accented(letter else '\u{fffd}', @accents))
+  @accents.clear()
+}
+
+fn Decoder.write_accents_alone(edit self) {
+  for accent in replace(edit @accents, []) { @write("{accent.alone}") }
+}
+
+fn Decoder.write(edit self, text: Str) {
+  if @is_after_gap and @row.last() is some(previous) {
+    // A space between two styles has neither, so that no underline or background sticks out.
+    gap_style = if previous.style == @style { @style } else { Style {} }
+    extend_row(edit @row, gap_style, " ")
+  }
+
+  @is_after_gap = false
+  extend_row(edit @row, @style, text)
+}
+
+fn extend_row(edit row: Row, style: Style, text: Str) {
+  if edit row.last() is some(span) and span.style == style {
+    span.text.add(text)
+  } else {
+    row.push(Span { style, text })
+  }
+}
+
+// Teletext begins each row as white on black. Italics and underlining last until they're turned
+// off.
+fn Decoder.end_row(edit self) {
+  if not @accents.is_empty() {
+    @decoded.has_stray_accent = true
+    @write_accents_alone()
+  }
+
+  // Double-height text has an empty row between its lines.
+  if not @row.is_empty() { @decoded.rows.push(replace(edit @row, [])) }
+  @style = Style { ..@style, color: :white, background: :black }
+}
