@@ -1,0 +1,104 @@
+// Writes captions as a WebVTT file.
+import ./teletext { Color, Row, Span, Style }
+import ./timecode { Interval }
+
+pub data Caption { shown: Interval, rows: List<Row> }
+
+// WebVTT's own names for teletext's colors. Each is a CSS color too.
+table class_name(color: Color) -> Str {
+  :black   => "black"
+  :red     => "red"
+  :green   => "lime"
+  :yellow  => "yellow"
+  :blue    => "blue"
+  :magenta => "magenta"
+  :cyan    => "cyan"
+  :white   => "white"
+}
+
+pub fn write(captions: [Caption]) -> Text {
+  var file = "WEBVTT\n" + style_sheet(captions)
+
+  // WebVTT needs its cues in the order in which they begin.
+  for caption in captions.sorted_by(each => each.shown.begin_ms) {
+    file.add("\n{timestamp(caption.shown.begin_ms)} --> {timestamp(caption.shown.end_ms)}\n")
+    for row in caption.rows {
+      for span in row { file.add(marked_up(span)) }
+      file.add("\n")
+    }
+  }
+
+  file
+}
+
+fn timestamp(ms: Int) -> Text {
+  clock = [ms / 3_600_000, ms / 60_000 % 60, ms / 1000 % 60].map(part => part.zero_pad(2)).join(":")
+  "{clock}.{(ms % 1000).zero_pad(3)}"
+}
+
+// Not every player has the color classes built in, so the file defines the ones that it uses.
+fn style_sheet(captions: [Caption]) -> Text {
+  var used = Set<Text>()
+  for caption in captions {
+    for row in caption.rows {
+      for span in row { used.extend(classes(span.style)) }
+    }
+  }
+
+  if used.is_empty() { return "" }
+  var sheet = "\nSTYLE\n"
+  for name in used.keys().sorted() {
+    rule = if name.strip_prefix("bg_") is some(color) {
+      "background-color: {color}"
+    } else {
+      "color: {name}"
+    }
+
+    sheet.add("::cue(.{name}) \{ {rule}; }\n")
+  }
+
+  sheet
+}
+
+// White on black is left to the player, so that a viewer's own settings apply.
+fn classes(style: Style) -> List<Text> {
+  var names = List<Text>()
+  if style.color != :white { names.push(class_name(style.color)) }
+  background = readable_background(style)
+  if background != :black { names.push("bg_{class_name(background)}") }
+  names
+}
+
+fn readable_background(style: Style) -> Color {
+  // No word is hidden by a background of its own color, and any other background is kept.
+  claim result != style.color
+  claim if style.background != style.color { result == style.background }
+
+  if style.background != style.color { return style.background }
+  if style.color == :black or style.color == :blue { :white } else { :black }
+}
+
+fn marked_up(span: Span) -> Text {
+  var text = escape(span.text)
+  if span.style.is_underlined { text = "<u>{text}</u>" }
+  if span.style.is_italic { text = "<i>{text}</i>" }
+  names = classes(span.style)
+  if names.is_empty() { text } else { "<c.{names.join(".")}>{text}</c>" }
+}
+
+fn escape(text: Str) -> Text {
+  // A subtitle's words can't open a tag, or hold the arrow that would begin another cue.
+  claim every byte in result.bytes { byte != '<' and byte != '>' }
+
+  var escaped = ""
+  for character in text.chars {
+    match character {
+      '&' => escaped.add("&amp;")
+      '<' => escaped.add("&lt;")
+      '>' => escaped.add("&gt;")
+      else => escaped.push_char(character)
+    }
+  }
+
+  escaped
+}
