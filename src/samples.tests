@@ -63,3 +63,7 @@ pub fn coded(text: Str) -> List<u8> {
 
   bytes
 }
+
+pub fn sample_file(blocks: [SampleBlock], head: SampleHeader = SampleHeader {}) -> List<u8> {
+  head.bytes() + blocks.flat_map(block => block.bytes())
+}

@@ -17,8 +17,8 @@ pub type Row = List<Span>
 // No row is empty, or begins or ends with a space.
 pub data Decoded {
   rows: List<Row> = [],
-  unknown_bytes: List<u8> = [],    // Each is shown as the replacement character.
-  has_stray_accent: Bool = false,  // An accent at the end of a row is shown by itself.
+  has_unknown_bytes: Bool = false,  // Each is shown as the replacement character.
+  has_stray_accent: Bool = false,   // An accent at the end of a row is shown by itself.
 }
 
 // The words alone, on one line.
@@ -73,7 +73,7 @@ fn Decoder.read_character(edit self, byte: u8) {
   }
 
   letter = latin.character(byte)
-  if letter is none { @decoded.unknown_bytes.push_unique(byte) }
+  if letter is none { @decoded.has_unknown_bytes = true }
   @write(latin.accented(letter else '\u{fffd}', @accents))
   @accents.clear()
 }

@@ -1,0 +1,114 @@
+// Turns the bytes of an EBU STL file into captions, and notices about what was changed or left out.
+import ./blocks { Block, Subtitle }
+import ./header { Header }
+import ./report { Notice, Remark }
+import ./teletext { Decoded }
+import ./timecode { Timecode, Timeline, Timing }
+import ./webvtt { Caption }
+
+pub data Conversion { timeline: Timeline, captions: List<Caption> = [], notices: List<Notice> = [] }
+
+// A guess at the start could put every caption ten hours out, so none is made.
+pub table BadStart | message: Str {
+  in_header        | "its header has no valid program start, so give one with --start"
+  from_user        | "--start isn't a time that exists at this file's frame rate"
+}
+
+pub fn convert(file: [u8], start: Timecode? = none) -> Conversion {
+  head = header.parse(file)
+  var conversion = Conversion { timeline: choose_timeline(head, start) }
+  if head.disowns_times { conversion.notices.push(:disowned_times) }
+
+  text_blocks = read_text_blocks(file[header.size..], head, edit conversion.notices)
+  conversion.add_all(blocks.assemble(text_blocks))
+
+  if conversion.captions.is_empty()
+      and conversion.notices.any(notice => notice is :subtitle(:before_start, _, _)) {
+    conversion.notices.push(:all_before_start)
+  }
+
+  conversion
+}
+
+fn choose_timeline(head: Header, override: Timecode?) -> Timeline {
+  claim if succeeds {
+    result.rate == head.rate and result.start == (override else head.start)
+  }
+
+  start = (override else head.start) else fail BadStart.in_header
+  if not start.exists_at(head.rate) {
+    fail if override is none { BadStart.in_header } else { BadStart.from_user }
+  }
+
+  Timeline { rate: head.rate, start }
+}
+
+// Every block in the file is read, since many tools write too low a count in the header.
+fn read_text_blocks(body: [u8], head: Header, edit notices: List<Notice>) -> List<Block> {
+  var text_blocks = List<Block>(), position = 0
+  for bytes in body.chunks(blocks.size) {
+    position += 1
+    if bytes.size < blocks.size { notices.push(:cut_short(position, bytes.size)) }
+    block = blocks.parse(bytes) else continue
+    match block.kind() {
+      :text => text_blocks.push(block)
+      :user_data => notices.push(:user_data(position))
+      :reserved => notices.push(:reserved_block(position))
+    }
+  }
+
+  if head.block_count is some(promised) and promised > position {
+    notices.push(:missing_blocks(promised, position))
+  }
+
+  text_blocks
+}
+
+pub fn Conversion.drop_count(self) -> Int { @notices.count(notice => notice.is_drop()) }
+
+fn Conversion.add_all(edit self, subtitles: [Subtitle]) {
+  // Each subtitle is accounted for, by one caption or by one notice that it was dropped.
+  claim @captions.size + @drop_count() == old @captions.size + old @drop_count() + subtitles.size
+
+  for subtitle in subtitles { @add(subtitle) }
+}
+
+fn Conversion.add(edit self, subtitle: Subtitle) {
+  claim @captions.size + @drop_count() == old @captions.size + old @drop_count() + 1
+
+  first = subtitle.first()
+  decoded = teletext.decode(subtitle.text())
+  var remarks = find_damage(subtitle, decoded)
+  if first.id.is_comment {
+    // A comment's text may be in any encoding, and no damage to it affects the captions.
+    remarks = [:comment]
+  } else if decoded.rows.is_empty() {
+    remarks.push(:no_text)
+  } else {
+    match @timeline.timing(first.time_in, first.time_out) {
+      :whole(shown) => @captions.push(Caption { shown, rows: decoded.rows })
+      :clipped(shown) => {
+        @captions.push(Caption { shown, rows: decoded.rows })
+        remarks.push(:clipped)
+      }
+      :before_start => remarks.push(:before_start)
+      :no_such_time => remarks.push(:no_such_time)
+      :no_duration => remarks.push(:no_duration)
+    }
+  }
+
+  for remark in remarks {
+    @notices.push(:subtitle(remark, first, decoded.plain_text()))
+  }
+}
+
+fn find_damage(subtitle: Subtitle, decoded: Decoded) -> List<Remark> {
+  claim every remark in result { not remark.is_drop }
+
+  var remarks = List<Remark>()
+  if not subtitle.is_complete() { remarks.push(:incomplete) }
+  if not subtitle.agrees_on_times() { remarks.push(:mixed_times) }
+  if decoded.has_stray_accent { remarks.push(:stray_accent) }
+  if decoded.has_unknown_bytes { remarks.push(:unknown_bytes) }
+  remarks
+}
