@@ -1,4 +1,5 @@
 // Text and Timing Information (TTI) blocks, and the subtitles that they make up.
+import ./layout { Alignment }
 import ./timecode { Timecode }
 
 pub const size = 128
@@ -8,7 +9,15 @@ const last_extension: u8 = 0xff
 // The blocks of one subtitle share this. A comment may have the number of the subtitle it's about.
 pub data Id { group: u8, number: u16, is_comment: Bool }
 
-pub data Block { id: Id, extension: u8, time_in: Timecode, time_out: Timecode, text: List<u8> }
+pub data Block {
+  id: Id,
+  extension: u8,
+  time_in: Timecode,
+  time_out: Timecode,
+  row: u8,
+  alignment: Alignment,
+  text: List<u8>,
+}
 
 pub type Kind = text | user_data | reserved
 
@@ -33,6 +42,8 @@ pub fn parse(bytes: [u8]) -> Block? {
       seconds: bytes[11],
       frames: bytes[12],
     },
+    row: bytes[13],
+    alignment: layout.alignment(bytes[14]),
     text: bytes[text_offset..],
   }
 }

@@ -1,12 +1,18 @@
 // Turns the bytes of an EBU STL file into captions, and notices about what was changed or left out.
 import ./blocks { Block, Subtitle }
 import ./header { Header }
+import ./layout { Grid }
 import ./report { Notice, Remark }
-import ./teletext { Decoded }
-import ./timecode { Timecode, Timeline, Timing }
+import ./teletext { Decoded, Row }
+import ./timecode { Interval, Timecode, Timeline }
 import ./webvtt { Caption }
 
-pub data Conversion { timeline: Timeline, captions: List<Caption> = [], notices: List<Notice> = [] }
+pub data Conversion {
+  timeline: Timeline,
+  grid: Grid,
+  captions: List<Caption> = [],
+  notices: List<Notice> = [],
+}
 
 // A guess at the start could put every caption ten hours out, so none is made.
 pub table BadStart | message: Str {
@@ -16,7 +22,7 @@ pub table BadStart | message: Str {
 
 pub fn convert(file: [u8], start: Timecode? = none) -> Conversion {
   head = header.parse(file)
-  var conversion = Conversion { timeline: choose_timeline(head, start) }
+  var conversion = Conversion { timeline: choose_timeline(head, start), grid: head.grid }
   if head.disowns_times { conversion.notices.push(:disowned_times) }
 
   text_blocks = read_text_blocks(file[header.size..], head, edit conversion.notices)
@@ -86,9 +92,9 @@ fn Conversion.add(edit self, subtitle: Subtitle) {
     remarks.push(:no_text)
   } else {
     match @timeline.timing(first.time_in, first.time_out) {
-      :whole(shown) => @captions.push(Caption { shown, rows: decoded.rows })
+      :whole(shown) => @captions.push(@caption(first, shown, decoded.rows))
       :clipped(shown) => {
-        @captions.push(Caption { shown, rows: decoded.rows })
+        @captions.push(@caption(first, shown, decoded.rows))
         remarks.push(:clipped)
       }
       :before_start => remarks.push(:before_start)
@@ -100,6 +106,11 @@ fn Conversion.add(edit self, subtitle: Subtitle) {
   for remark in remarks {
     @notices.push(:subtitle(remark, first, decoded.plain_text()))
   }
+}
+
+fn Conversion.caption(self, first: Block, shown: Interval, rows: [Row]) -> Caption {
+  top_percent = layout.top_percent(@grid, first.row, rows.size)
+  Caption { shown, rows, top_percent, alignment: first.alignment }
 }
 
 fn find_damage(subtitle: Subtitle, decoded: Decoded) -> List<Remark> {

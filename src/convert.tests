@@ -77,3 +77,15 @@ test "a file that's cut short keeps what it has" {
   ]
   expect needs_review(convert(file[..each(1024..file.size)]))
 }
+
+fn timing_line(row: u8, justification: u8) -> Text {
+  file = sample_file([SampleBlock { ..hello(), row, justification }])
+  webvtt.write(convert(file).captions).lines()[2]
+}
+
+test timing_line {
+  1, 1  => "00:00:01.000 --> 00:00:02.000 line:4% position:10% align:left"
+  22, 2 => "00:00:01.000 --> 00:00:02.000 line:88%"
+  0, 3  => "00:00:01.000 --> 00:00:02.000 position:90% align:right"
+  99, 0 => "00:00:01.000 --> 00:00:02.000"
+}

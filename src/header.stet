@@ -1,4 +1,5 @@
 // The General Subtitle Information (GSI) block that begins each file.
+import ./layout { Grid, RowLimit }
 import ./timecode { FrameRate, Timecode }
 
 pub const size = 1024
@@ -8,6 +9,7 @@ pub data Header {
   start: Timecode?,     // This is none if the field isn't eight digits.
   disowns_times: Bool,  // The header says that the time codes aren't meant to be used.
   block_count: Int?,
+  grid: Grid,
 }
 
 pub table Refusal    | message: Str {
@@ -30,7 +32,15 @@ pub fn parse(file: [u8]) -> Header {
     start: timecode.from_digits(file[256..258], file[258..260], file[260..262], file[262..264]),
     disowns_times: file[255] == '0',
     block_count: file[238..243].trim().to_int(),
+    grid: parse_grid(file[11], file[253..255]),
   }
+}
+
+// Display standards 1 and 2 are teletext. For any other, the header says how many rows there are.
+fn parse_grid(display_standard: u8, max_rows: [u8]) -> Grid {
+  if display_standard is '1' | '2' { return :teletext }
+  number = max_rows.trim().to_int() else return :unknown
+  :open(RowLimit.of(number) else return :unknown)
 }
 
 // The disk format code, such as STL25.01, holds the frame rate.

@@ -7,6 +7,7 @@ test "reads the frame rate, the start and the number of blocks" {
     start: Timecode { hours: 9, minutes: 58, seconds: 30, frames: 12 },
     disowns_times: false,
     block_count: 412,
+    grid: :teletext,
   }
 }
 
@@ -24,4 +25,10 @@ test "refuses a file that it would misread" {
     SampleHeader { format_code: each("STL00.01", "STL29.01") }.bytes()
   ) fails :unknown_frame_rate
   expect parse(SampleHeader { alphabet: each("01", "02", "03", "04") }.bytes()) fails :not_latin
+}
+
+test "open subtitles count rows as the header says" {
+  expect parse(SampleHeader { display: each("0", ""), max_rows: "11" }.bytes()).grid == :open(11)
+  expect parse(SampleHeader { display: "0", max_rows: each("", "00") }.bytes()).grid == :unknown
+  expect parse(SampleHeader { display: "2", max_rows: "11" }.bytes()).grid == :teletext
 }

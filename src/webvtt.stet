@@ -1,8 +1,9 @@
 // Writes captions as a WebVTT file.
+import ./layout { Alignment }
 import ./teletext { Color, Row, Span, Style }
 import ./timecode { Interval }
 
-pub data Caption { shown: Interval, rows: List<Row> }
+pub data Caption { shown: Interval, rows: List<Row>, top_percent: Int?, alignment: Alignment }
 
 // WebVTT's own names for teletext's colors. Each is a CSS color too.
 table class_name(color: Color) -> Str {
@@ -16,12 +17,21 @@ table class_name(color: Color) -> Str {
   :white   => "white"
 }
 
+// Text at either side keeps a margin, as it did on a television.
+table alignment_settings(alignment: Alignment) -> Str {
+  :left   => " position:10% align:left"
+  :center => ""
+  :right  => " position:90% align:right"
+}
+
 pub fn write(captions: [Caption]) -> Text {
   var file = "WEBVTT\n" + style_sheet(captions)
 
   // WebVTT needs its cues in the order in which they begin.
   for caption in captions.sorted_by(each => each.shown.begin_ms) {
-    file.add("\n{timestamp(caption.shown.begin_ms)} --> {timestamp(caption.shown.end_ms)}\n")
+    file.add("\n{timestamp(caption.shown.begin_ms)} --> {timestamp(caption.shown.end_ms)}")
+    if caption.top_percent is some(top) { file.add(" line:{top}%") }
+    file.add("{alignment_settings(caption.alignment)}\n")
     for row in caption.rows {
       for span in row { file.add(marked_up(span)) }
       file.add("\n")

@@ -8,7 +8,7 @@ fn caption(second: u8, field: Str) -> Caption {
   time_in = Timecode { ..start, seconds: second }
   timing = Timeline { rate: 30, start }.timing(time_in, Timecode { ..time_in, frames: 15 })
   :whole(shown) = timing else panic("the times are sound")
-  Caption { shown, rows: teletext.decode(coded(field)).rows }
+  Caption { shown, rows: teletext.decode(coded(field)).rows, top_percent: none, alignment: :center }
 }
 
 fn cue_text(field: Str) -> Text {
