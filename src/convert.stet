@@ -20,9 +20,16 @@ pub table BadStart | message: Str {
   from_user        | "--start isn't a time that exists at this file's frame rate"
 }
 
-pub fn convert(file: [u8], start: Timecode? = none) -> Conversion {
+pub fn convert(file: [u8], start: Timecode? = none, is_past_midnight: Bool = false) -> Conversion {
+  // The start is the user's if there is one, and otherwise the header's. The rate is the header's.
+  claim if succeeds {
+    result.timeline.start == (start else header.parse(file).start)
+      and result.timeline.rate == header.parse(file).rate
+  }
+
   head = header.parse(file)
-  var conversion = Conversion { timeline: choose_timeline(head, start), grid: head.grid }
+  timeline = Timeline { rate: head.rate, start: choose_start(head, start), is_past_midnight }
+  var conversion = Conversion { timeline, grid: head.grid }
   if head.disowns_times { conversion.notices.push(:disowned_times) }
 
   text_blocks = read_text_blocks(file[header.size..], head, edit conversion.notices)
@@ -36,17 +43,13 @@ pub fn convert(file: [u8], start: Timecode? = none) -> Conversion {
   conversion
 }
 
-fn choose_timeline(head: Header, override: Timecode?) -> Timeline {
-  claim if succeeds {
-    result.rate == head.rate and result.start == (override else head.start)
-  }
-
+fn choose_start(head: Header, override: Timecode?) -> Timecode {
   start = (override else head.start) else fail BadStart.in_header
   if not start.exists_at(head.rate) {
     fail if override is none { BadStart.in_header } else { BadStart.from_user }
   }
 
-  Timeline { rate: head.rate, start }
+  start
 }
 
 // Every block in the file is read, since many tools write too low a count in the header.

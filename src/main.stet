@@ -1,4 +1,4 @@
-// stl2vtt FILE [-o OUT] [--start HH:MM:SS:FF]
+// stl2vtt FILE [-o OUT] [--start HH:MM:SS:FF] [--past-midnight]
 must only panic explicitly
 
 import cli
@@ -12,9 +12,10 @@ const program = "stl2vtt"
 
 // Converts an EBU Tech 3264 (STL) subtitle file to WebVTT, and reports what it drops.
 data Options {
-  file: cli.File,    // the subtitle file
-  out: cli.File?,    // where to save the captions, in place of standard output
-  start: Timecode?,  // the time code at which the program starts, in place of the header's
+  file: cli.File,       // the subtitle file
+  out: cli.File?,       // where to save the captions, in place of standard output
+  start: Timecode?,     // the time code at which the program starts, in place of the header's
+  past_midnight: Bool,  // count times over 12 hours before the start as the next day's
 }
 
 Options is cli.Cli {
@@ -41,7 +42,7 @@ fn run(options: Options) -> Exit {
     if is_input { return stop(:refused, "{name}: --out would overwrite it") }
   }
 
-  conversion = convert.convert(file, options.start) catch e {
+  conversion = convert.convert(file, options.start, options.past_midnight) catch e {
     return match e {
       header.Refusal(refusal) => stop(:refused, "{name}: {refusal.message}")
       convert.BadStart(bad_start) => stop(:refused, "{name}: {bad_start.message}")

@@ -56,6 +56,14 @@ test "--start replaces the header's start" with scenarios {
   })
 }
 
+test "--past-midnight keeps the subtitles after midnight" with scenarios {
+  with_input(program_file(), () => {
+    result = run_command("in --start 23:30:00 --past-midnight")
+    expect result.exit_code == 0 and result.stderr == ""
+    expect result.stdout.contains("\n00:30:00.000 --> 00:30:00.320\nLine-up\n")
+  })
+}
+
 test "a damaged file is converted as far as it can be, and exits with 1" with scenarios {
   with_input(program_file() + [0x1a], () => {
     result = run_command("in")

@@ -57,14 +57,17 @@ pub type Timing =
   | no_such_time
   | no_duration
 
-pub data Timeline { rate: FrameRate, start: Timecode }
+// Time codes wrap at midnight, but a note at 00:00:00:00 in an evening program looks the same as a
+// subtitle after midnight, so only the user can say that a program runs past it.
+pub data Timeline { rate: FrameRate, start: Timecode, is_past_midnight: Bool = false }
 
 // How many frames after the program's start a time is. It is negative for an earlier time.
 spec fn Timeline.offset(self, time: Timecode) -> Int {
   seconds = 3600 * (Int(time.hours) - @start.hours)
     + 60 * (Int(time.minutes) - @start.minutes)
     + (Int(time.seconds) - @start.seconds)
-  seconds * @rate + (Int(time.frames) - @start.frames)
+  frames = seconds * @rate + (Int(time.frames) - @start.frames)
+  if @is_past_midnight and frames < -43_200 * @rate { frames + 86_400 * @rate } else { frames }
 }
 
 spec fn Timeline.is_nearest_ms(self, ms: Int, time: Timecode) -> Bool {
@@ -92,15 +95,18 @@ pub fn Timeline.timing(self, time_in: Timecode, time_out: Timecode) -> Timing {
   if end <= 0 { return :before_start }
   if end <= begin { return :no_duration }
   if begin < 0 {
-    return :clipped(Interval { begin_ms: 0, end_ms: @to_ms(end) })
+    return :clipped(Interval { begin_ms: 0, end_ms: @to_ms(u32(end)) })
   }
 
-  :whole(Interval { begin_ms: @to_ms(begin), end_ms: @to_ms(end) })
+  :whole(Interval { begin_ms: @to_ms(u32(begin)), end_ms: @to_ms(u32(end)) })
 }
 
 fn Timeline.frames_to(self, time: Timecode) -> Int {
-  time.frame_count(@rate) - @start.frame_count(@rate)
+  frames = time.frame_count(@rate) - @start.frame_count(@rate)
+  day = 24 * 60 * 60 * @rate
+  is_next_day = @is_past_midnight and frames < -day / 2
+  if is_next_day { frames + day } else { frames }
 }
 
 // Rounding comes after the start has been subtracted, so that a time is rounded only once.
-fn Timeline.to_ms(self, frames: Int) -> Int { (frames * 1000 + @rate / 2) / @rate }
+fn Timeline.to_ms(self, frames: u32) -> Int { (Int(frames) * 1000 + @rate / 2) / @rate }

@@ -34,3 +34,11 @@ test "impossible times are told apart from early ones" {
   expect timing(25, "10:00:00", "10:00:01", bad) == :no_such_time
   expect timing(25, "10:00:00", "10:00:05", each("10:00:05", "10:00:04")) == :no_duration
 }
+
+test "past midnight, times over twelve hours before the start are the next day's" {
+  late = Timeline { rate: 25, start: at("23:59:00"), is_past_midnight: true }
+  expect late.timing(at("23:59:59"), at("00:00:01")) == :whole(between(59_000, 61_000))
+  expect late.timing(at("00:00:02"), at("00:00:03")) == :whole(between(62_000, 63_000))
+  expect late.timing(at("23:58:00"), at("23:58:05")) == :before_start
+  expect timing(25, "23:59:00", "00:00:02", "00:00:03") == :before_start
+}
