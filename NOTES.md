@@ -17,3 +17,36 @@
    from the program's start.
 6. No text in a subtitle can break the WebVTT file or be taken for markup.
 7. A damaged file never crashes the converter, and the input file is never overwritten.
+
+## Other rules
+Times
+- A subtitle that's on screen at the program's start begins at zero, and is reported.
+- A header with no valid start is refused, unless `--start` gives one.
+- A header that marks its time codes as not meant for use is reported, and they're used anyway.
+- Captions are sorted by when they begin. They may overlap, so each part of a cumulative ("add-on")
+  subtitle is a caption with its own times and row.
+
+Damage
+- A subtitle with an impossible time code, or that doesn't end after it begins, is dropped.
+- Blocks with the same group and number are joined even if they're apart or out of order, and the
+  first one's times and position are used. A block begins a new subtitle if its extension number is
+  already taken, or if the last block has been seen and the times differ.
+- A subtitle with a missing block, or in a block that's cut short, keeps the text that it has.
+- A block with a reserved extension number is skipped.
+- A file with fewer blocks than its header promises is reported. Any extra blocks are just read.
+- An unknown byte is shown as U+FFFD, and an accent at the end of a row is shown by itself.
+
+Text
+- An accent waits for its letter across control codes. Before a space, it's the accent by itself.
+- Accented letters are composed (NFC). An acute before `g` is Latvian `ģ`, and byte 0xE2 is `Đ`,
+  which also stands for Icelandic `Ð`.
+- A teletext control code counts as a space. Runs of spaces become one, and empty rows are removed.
+- Each row begins white on black, in open subtitles too. Italics and underlining last across rows.
+
+Styling and position
+- Colors are WebVTT's standard classes, such as `<c.yellow>` and `<c.bg_blue>`, and a STYLE block
+  defines those in use. Teletext's green is `lime`. White on black is left to the player.
+- Text on a background of its own color gets a black or white one, so that it can be read.
+- A subtitle's row becomes a `line` percentage, raised if the caption wouldn't fit. A row that's out
+  of range leaves the caption at the player's default place.
+- Left and right justification keep a 10% margin, and everything else is centered.
