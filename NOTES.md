@@ -7,6 +7,8 @@
   A file from a tool that wrote plain ASCII will show `¤` for `$`.
 - **Is a subtitle that ends exactly at the program's start dropped?** It would be on screen for no
   time, so it is dropped and reported like one that ends earlier.
+- **Is a subtitle from 10:05:00:00 to 00:00:00:00 early, or damaged?** It ends before the start, but
+  words that belong in the program are lost. So it's reported as damage, and the exit code is 1.
 
 ## Rules that must always hold
 1. Nothing disappears silently: each subtitle becomes a caption, or the report says why it didn't.
@@ -27,7 +29,8 @@ Times
   subtitle is a caption with its own times and row.
 
 Damage
-- A subtitle with an impossible time code, or that doesn't end after it begins, is dropped.
+- A subtitle with an impossible time code, or that doesn't end after it begins, is dropped. One that
+  ends before it begins counts as damage even if that end is before the program's start.
 - Blocks with the same group and number are joined even if they're apart or out of order, and the
   first one's times and position are used. A block begins a new subtitle if its extension number is
   already taken, or if the last block has been seen and the times differ.

@@ -23,7 +23,9 @@ fn outcome(block: SampleBlock) -> (Int, List<Remark>, Bool) {
 test outcome {
   hello()                                         => (1, [], false)
   SampleBlock { ..hello(), time_in: [9, 59, 59, 0] } => (1, [:clipped], false)
-  SampleBlock { ..hello(), time_out: [10, 0, 0, 0] } => (0, [:before_start], false)
+  SampleBlock { ..hello(), time_in: [9, 0, 0, 0], time_out: [10, 0, 0, 0] } =>
+    (0, [:before_start], false)
+  SampleBlock { ..hello(), time_out: [10, 0, 0, 0] } => (0, [:no_duration], true)
   SampleBlock { text: coded("[e5]"), comment: 1 } => (0, [:comment], false)
   SampleBlock { text: coded("[0d0b0b] [8a]") }    => (0, [:no_text], false)
   SampleBlock { ..hello(), time_out: [10, 0, 2, 25] } => (0, [:no_such_time], true)

@@ -80,7 +80,12 @@ pub fn Timeline.timing(self, time_in: Timecode, time_out: Timecode) -> Timing {
   // A sound subtitle is kept exactly when some of it falls in the program.
   claim (result is :whole(_) | :clipped(_))
     == (both_exist and @offset(time_out) > max(@offset(time_in), 0))
-  claim (result is :before_start) == (both_exist and @offset(time_out) <= 0)
+  claim (result is :before_start) == (both_exist and @offset(time_in) <= @offset(time_out) <= 0)
+  claim (result is :no_such_time) == not both_exist
+
+  // A subtitle that begins during the program is never passed off as one from before it.
+  claim if @offset(time_in) > 0 { result is not :before_start }
+
   claim if result is :whole(shown) {
     @is_nearest_ms(shown.begin_ms, time_in) and @is_nearest_ms(shown.end_ms, time_out)
   }
@@ -92,7 +97,7 @@ pub fn Timeline.timing(self, time_in: Timecode, time_out: Timecode) -> Timing {
   if not time_in.exists_at(@rate) or not time_out.exists_at(@rate) { return :no_such_time }
   begin = @frames_to(time_in)
   end = @frames_to(time_out)
-  if end <= 0 { return :before_start }
+  if begin <= end <= 0 { return :before_start }
   if end <= begin { return :no_duration }
   if begin < 0 {
     return :clipped(Interval { begin_ms: 0, end_ms: @to_ms(u32(end)) })

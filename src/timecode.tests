@@ -35,6 +35,12 @@ test "impossible times are told apart from early ones" {
   expect timing(25, "10:00:00", "10:00:05", each("10:00:05", "10:00:04")) == :no_duration
 }
 
+test "a subtitle that ends before it begins is damaged, even if that's before the start" {
+  expect timing(25, "10:00:00", each("10:05:00", "10:00:00", "09:00:00"), "00:00:00")
+    == :no_duration
+  expect timing(25, "10:00:00", "00:00:00", "00:00:00") == :before_start
+}
+
 test "past midnight, times over twelve hours before the start are the next day's" {
   late = Timeline { rate: 25, start: at("23:59:00"), is_past_midnight: true }
   expect late.timing(at("23:59:59"), at("00:00:01")) == :whole(between(59_000, 61_000))
