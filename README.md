@@ -21,7 +21,7 @@ Each subtitle that's dropped, shortened or damaged is reported on standard error
 | 0 | Converted. Comments, empty subtitles and those before the start may have been dropped. |
 | 1 | Converted, but read the report: the file is damaged, or no subtitle falls in the program. |
 | 2 | Nothing was converted: a wrong option, or a file that can't be read or isn't supported. |
-| 3 | The captions couldn't be written. |
+| 3 | The captions or the report couldn't be written. |
 
 [NOTES.md](NOTES.md) has the rules for damaged files, styling and position.
 

@@ -3,6 +3,7 @@ must only panic explicitly
 
 import cli
 import io
+import printf
 import ./convert { Conversion }
 import ./header
 import ./timecode { Timecode }
@@ -50,23 +51,33 @@ fn run(options: Options) -> Exit {
   }
 
   // The report comes first, since a reader that closes the pipe ends the program.
-  print_report(name, conversion)
+  is_reported = print_report(name, conversion)
   io.save_or_print(options.out?.path(), add => add(webvtt.write(conversion.captions))) catch e {
     return lose_output(e)
   }
 
+  if not is_reported { return :output_lost }
   if conversion.notices.any(notice => notice.needs_review()) { :needs_review } else { :converted }
 }
 
-// Each line names the file, so that the reports of a whole archive can share one log.
-fn print_report(name: Str, conversion: Conversion) {
-  if conversion.notices.is_empty() { return }
-  for notice in conversion.notices { io.print_error("{name}: {notice.message()}") }
+// Returns whether all of the report was written.
+fn print_report(name: Str, conversion: Conversion) -> Bool {
+  if conversion.notices.is_empty() { return true }
+  for notice in conversion.notices {
+    if not print_line(name, notice.message()) { return false }
+  }
 
   kept = conversion.captions.size.with_noun("caption", "captions")
   dropped = conversion.drop_count().with_noun("subtitle", "subtitles")
   timeline = conversion.timeline
-  io.print_error("{name}: {kept}, {dropped} dropped (start {timeline.start}, {timeline.rate} fps)")
+  print_line(name, "{kept}, {dropped} dropped (start {timeline.start}, {timeline.rate} fps)")
+}
+
+// Each line names the file, so that the reports of a whole archive can share one log.
+// `io.print_error` wouldn't do, since it ignores a write that fails.
+fn print_line(name: Str, message: Str) -> Bool {
+  line = printf.replace_control_chars("{name}: {message}")
+  Stderr.write("{line}\n") is :done
 }
 
 fn lose_output(error: io.Error) -> Exit {

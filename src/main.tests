@@ -2,6 +2,7 @@
 import server/scenarios {
   CommandResult, check_all_or_nothing, read_file, read_file_bytes, run_command,
 }
+import unix { FakeStderr }
 import ./samples { SampleBlock, SampleHeader, coded, sample_file }
 
 // A line-up subtitle before the program, and then one whose blocks part an accent from its letter.
@@ -93,4 +94,13 @@ test "output that can't be saved exits with 3" with scenarios {
 
 test "whatever fails, the saved captions are the old ones or the new ones" with scenarios {
   with_input(program_file(), () => check_all_or_nothing("in -o old.vtt"))
+}
+
+test "a report stops at a line that can't be written, and says so" with Stderr = FakeStderr.new() {
+  conversion = convert.convert(program_file())
+  expect print_report("a\nb", conversion)
+  expect Stderr.bytes.utf8_lossy() == drop_report.replace("in: ", "a\u{fffd}b: ")
+
+  Stderr.fails = true
+  expect not print_report("in", conversion)
 }

@@ -19,4 +19,15 @@ test "$code" = 2
 grep -q 'would overwrite' err
 cmp in.stl original.stl
 
+# If the report of a dropped subtitle is lost, the exit code says so.
+if [ -c /dev/full ]; then
+  cp in.stl early.stl
+  printf '\0\2\0\377\0\0\0\1\0\0\0\2\0\0\2\0Line-up%105s' '' >> early.stl
+  "$PROGRAM" early.stl > /dev/null 2> err
+  code=0
+  "$PROGRAM" early.stl > early.vtt 2> /dev/full || code=$?
+  test "$code" = 3
+  diff expected early.vtt
+fi
+
 "$PROGRAM" --help | grep -q -- --start
