@@ -54,9 +54,11 @@ fn Block.has_times_of(self, other: Block) -> Bool {
 
 pub type Subtitle { pub readonly blocks: List<Block> }
   claim @blocks.size > 0
-  // It never mixes the blocks of two subtitles, and its own are in order.
+  // It never mixes two subtitle numbers. Its blocks are in order, and no two take the same place.
   claim every block in @blocks { block.id == @blocks[0].id }
-  claim every index in 1..@blocks.size { @blocks[index - 1].extension <= @blocks[index].extension }
+  claim every later in 0..@blocks.size {
+    every earlier in 0..later { @blocks[earlier].extension < @blocks[later].extension }
+  }
 
 // The block whose times and position apply to the whole subtitle.
 pub fn Subtitle.first(self) -> read Block { @blocks[0] }
@@ -66,6 +68,10 @@ pub fn Subtitle.text(self) -> List<u8> { @blocks.flat_map(block => block.text) }
 
 // Extension blocks are numbered from 0, apart from the last.
 pub fn Subtitle.is_complete(self) -> Bool {
+  claim result == every index, block in @blocks {
+    block.extension == if index == @blocks.size - 1 { 0xff } else { index }
+  }
+
   @has_extension(last_extension)
     and every index in 0..@blocks.size - 1 { @blocks[index].extension == index }
 }
@@ -85,9 +91,52 @@ fn Subtitle.is_continued_by(self, block: Block) -> Bool {
 
 fn Subtitle.add(edit self, block: Block) {
   require block.id == @first().id
+  proved require every each in @blocks { each.extension != block.extension }
+  claim is_permutation(@blocks, old @blocks + [block])
 
   @blocks.push(block)
   @blocks.sort_by(each => each.extension)
+}
+
+// The blocks that have this id each have their own extension number, and either they all have the
+// same times, or none of them follows the one that's marked as the last.
+pub spec fn is_one_subtitle(blocks: [Block], id: Id) -> Bool {
+  every_pair(blocks, id, (earlier, later) => earlier.extension != later.extension)
+    and (every_pair(blocks, id, (earlier, later) => same_times(earlier, later))
+      or every_pair(blocks, id, (earlier, _) => earlier.extension != 0xff))
+}
+
+spec fn every_pair(blocks: [Block], id: Id, holds: fn(Block, Block) -> Bool) -> Bool {
+  every later in 0..blocks.size {
+    every earlier in 0..later {
+      if blocks[earlier].id == id and blocks[later].id == id {
+        holds(blocks[earlier], blocks[later])
+      }
+    }
+  }
+}
+
+pub spec fn same_times(a: Block, b: Block) -> Bool {
+  a.time_in == b.time_in and a.time_out == b.time_out
+}
+
+spec fn splits_have_reasons(subtitles: [Subtitle]) -> Bool {
+  every later in 0..subtitles.size {
+    every earlier in 0..later {
+      id = subtitles[later].blocks[0].id
+      if subtitles[earlier].blocks[0].id == id
+          and every between in earlier + 1..later { subtitles[between].blocks[0].id != id } {
+        any block in subtitles[later].blocks { has_no_room_for(subtitles[earlier], block) }
+      }
+    }
+  }
+}
+
+spec fn has_no_room_for(subtitle: Subtitle, block: Block) -> Bool {
+  any own in subtitle.blocks {
+    own.extension == block.extension
+      or (own.extension == 0xff and not same_times(block, subtitle.blocks[0]))
+  }
 }
 
 // Gathers the blocks of each subtitle, even if they're apart or out of order.
@@ -98,8 +147,43 @@ pub fn assemble(blocks: [Block]) -> List<Subtitle> {
       == blocks.count(each => each == block)
   }
 
+  // A subtitle is never split, however far apart its blocks are and in whatever order they come.
+  claim every later in 0..result.size {
+    every earlier in 0..later {
+      if result[earlier].blocks[0].id == result[later].blocks[0].id {
+        not is_one_subtitle(blocks, result[later].blocks[0].id)
+      }
+    }
+  }
+
+  // Where a file reuses a number, a new subtitle begins only at a block that can't be the old
+  // one's.
+  claim splits_have_reasons(result)
+
   var subtitles = List<Subtitle>(), latest = Map<Id, Int>()
-  for block in blocks {
+  for at, block in blocks {
+    invariant splits_have_reasons(subtitles)
+    invariant every id, index in latest {
+      every later in index + 1..subtitles.size { subtitles[later].blocks[0].id != id }
+    }
+
+    invariant every id, index in latest {
+      0 <= index < subtitles.size and subtitles[index].blocks[0].id == id
+    }
+
+    invariant every subtitle in subtitles { latest.has(subtitle.blocks[0].id) }
+    invariant every subtitle in subtitles {
+      every each in subtitle.blocks { blocks[..at].has(each) }
+    }
+
+    invariant every later in 0..subtitles.size {
+      every earlier in 0..later {
+        if subtitles[earlier].blocks[0].id == subtitles[later].blocks[0].id {
+          not is_one_subtitle(blocks, subtitles[later].blocks[0].id)
+        }
+      }
+    }
+
     if latest.get(block.id) is some(index) and subtitles[index].is_continued_by(block) {
       subtitles[index].add(block)
     } else {

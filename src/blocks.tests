@@ -55,6 +55,22 @@ test "subtitles that reuse a number stay apart" {
   expect texts(blocks) == ["a", "b", "cd"]
 }
 
+type BlockCount = u8 where 1 <= it <= 4
+
+test "whole subtitles stay apart, however their numbers repeat" (plan: List<(Bool, BlockCount)>) {
+  var blocks = List<Block>(), expected = List<Text>()
+  for second, (is_odd, count) in plan.first_items(60) {
+    for index in 0..count {
+      extension = if index == count - 1 { 0xff } else { u8(index) }
+      blocks.push(piece(if is_odd { 1 } else { 0 }, extension, "{second}.{index} ", u8(second)))
+    }
+
+    expected.push(List.filled_by(count, index => "{second}.{index} ").join(""))
+  }
+
+  expect texts(blocks) == expected
+}
+
 test "a comment or another group doesn't continue a subtitle" {
   text = coded("x")
   other = parsed(each(SampleBlock { text, comment: 1 }, SampleBlock { text, group: 1 }))
