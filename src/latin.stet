@@ -13,8 +13,15 @@ const upper_half: List<Char> = [
   "ĸæđðħıĳŀłøœßþŧŋ\u{ad}",
 ].join("").char_list()
 
+const upper_half_has_no_controls = upper_half.all(each => each >= ' ')
+
 // Returns none for a control code, an accent or a byte that the table leaves out.
 pub fn character(byte: u8) -> Char? {
+  claim if result is some(letter) { letter >= ' ' }
+  claim if 0x20 <= byte <= 0x7e and byte != 0x24 { result is some(letter) and Int(letter) == byte }
+
+  prove upper_half_has_no_controls
+
   match byte {
     0x24 => '¤'
     0x20..=0x7e => Char(byte)
@@ -42,10 +49,31 @@ pub table Accent | byte: u8 | combining: Char | alone: Char {
   caron          | 0xcf     | '\u{30c}'       | 'ˇ'
 }
 
-pub fn accent(byte: u8) -> Accent? { Accent.all.first_where(each => each.byte == byte) }
+pub fn accent(byte: u8) -> Accent? {
+  claim (result is not none) == (0xc1 <= byte <= 0xcf)
+  claim if result is some(found) { found.byte == byte }
+
+  Accent.all.first_where(each => each.byte == byte)
+}
+
+// The text isn't empty, and has no line break or other ASCII code below a space.
+pub spec fn is_printable(text: [u8]) -> Bool {
+  text.size > 0 and every byte in text { byte >= ' ' }
+}
+
+// A letter with these accents on it, as Unicode spells that.
+pub spec fn spelling(letter: Char, accents: [Accent]) -> [u8] {
+  if letter == 'g' and accents == [:acute] { return "ģ" }
+  marked = utf8_of(Int(letter)) + accents.flat_map(each => utf8_of(Int(each.combining)))
+  composed = unicode.nfc_spec(marked)
+  if accents.size > 0 and is_printable(composed) { composed } else { marked }
+}
 
 // Returns the letter with its accents, as one character if Unicode has one.
 pub fn accented(letter: Char, accents: [Accent]) -> Text {
+  claim result == spelling(letter, accents)
+  claim if letter >= ' ' { is_printable(result) }
+
   var text = "{letter}"
   if accents.is_empty() { return text }
 
@@ -53,5 +81,9 @@ pub fn accented(letter: Char, accents: [Accent]) -> Text {
   if letter == 'g' and accents == [:acute] { return "ģ" }
 
   for each in accents { text.push_char(each.combining) }
-  unicode.nfc(text)
+
+  // Composing never makes a control code, but the library doesn't claim that. Either spelling
+  // looks the same.
+  composed = unicode.nfc(text)
+  if not composed.is_empty() and composed.bytes.all(byte => byte >= ' ') { composed } else { text }
 }

@@ -45,3 +45,36 @@ test character {
 }
 
 expect upper_half.size == 96
+
+fn sixteen_from(first: u8) -> Text {
+  List.filled_by(16, index => "{character(first + u8(index)) else '?'}").join("")
+}
+
+// These are the GNU C library's answers for its two editions of ISO 6937, taken together. It has
+// look-alikes at 0xD0, 0xE0 and 0xE2: an em dash, the ohm sign and the Icelandic eth.
+test sixteen_from {
+  0x70 => "pqrstuvwxyz\{|}~?"
+  0x80 => "????????????????"
+  0x90 => "????????????????"
+  0xa0 => "\u{a0}¡¢£$¥#§¤‘“«←↑→↓"
+  0xb0 => "°±²³×µ¶·÷’”»¼½¾¿"
+  0xc0 => "????????????????"
+  0xd0 => "\u{2015}¹®©™♪¬¦????⅛⅜⅝⅞"
+  0xe0 => "\u{3a9}Æ\u{110}ªĦ?ĲĿŁØŒºÞŦŊŉ"
+  0xf0 => "ĸæđðħıĳŀłøœßþŧŋ\u{ad}"
+}
+
+expect Accent.all.map(each => "{each.alone}").join("") == "`´^~¯˘˙¨¨˚¸_\u{02dd}˛ˇ"
+
+test "every character with one or two accents is composed" {
+  for byte in 0x21..=0xff {
+    letter = character(u8(byte)) else '\u{fffd}'
+    for first in Accent.all {
+      marked = "{letter}{first.combining}"
+      expect accented(letter, [first]) == unicode.nfc(marked) or marked == "g\u{301}"
+      for second in Accent.all {
+        expect accented(letter, [first, second]) == unicode.nfc("{marked}{second.combining}")
+      }
+    }
+  }
+}
