@@ -1,5 +1,6 @@
 // Decodes a subtitle's text field into rows of styled text.
 import ./latin { Accent }
+import ./screen
 
 // These are in the order of their control codes, 0x00 to 0x07.
 pub type Color = black | red | green | yellow | blue | magenta | cyan | white
@@ -11,8 +12,10 @@ pub data Style {
   is_underlined: Bool = false,
 }
 
-pub data Span { style: Style, text: Text }
-pub type Row = List<Span>
+pub type Span { pub readonly style: Style, pub readonly text: Text }
+  claim latin.is_printable(@text)
+
+pub type Row = List<Span> where it.size > 0
 
 // No row is empty, or begins or ends with a space.
 pub data Decoded {
@@ -28,20 +31,43 @@ pub fn Decoded.plain_text(self) -> Text {
 
 type Decoder {
   decoded: Decoded = Decoded {},
-  row: Row = [],
+  row: List<Span> = [],
   style: Style = Style {},
   accents: List<Accent> = [],  // These are waiting for their letter.
   is_after_gap: Bool = false,
 }
 
+spec fn Decoder.cells(self) -> [screen.Cell] {
+  screen.cells(@decoded.rows) + screen.span_cells(@row)
+}
+
+spec fn Decoder.has_read(self, bytes: [u8]) -> Bool {
+  @cells() == screen.shown_so_far(bytes)
+    and @style == screen.style_after(bytes)
+    and @accents == screen.waiting_accents(bytes)
+    and @is_after_gap == screen.has_gap(bytes)
+}
+
 pub fn decode(field: [u8]) -> Decoded {
+  // Every letter is there, in order and in its row, with its own accents and style.
+  claim screen.cells(result.rows) == screen.shown(field)
+
   var decoder = Decoder {}
-  for byte in field { decoder.read(byte) }
+  for at, byte in field {
+    invariant decoder.has_read(field[..at])
+
+    decoder.read(byte)
+  }
+
   decoder.end_row()
   decoder.decoded
 }
 
 fn Decoder.read(edit self, byte: u8) {
+  claim every before: List<u8> {
+    if (old self).has_read(before) { @has_read(before + [byte]) }
+  }
+
   match byte {
     0x00..=0x0f | 0x18 | 0x1c | 0x1d => @apply_teletext_code(byte)
     ' ' => if @accents.is_empty() { @is_after_gap = true } else { @write_accents_alone() }
@@ -79,10 +105,20 @@ fn Decoder.read_character(edit self, byte: u8) {
 }
 
 fn Decoder.write_accents_alone(edit self) {
-  for accent in replace(edit @accents, []) { @write("{accent.alone}") }
+  require not @accents.is_empty()
+  claim @cells()
+    == screen.followed_by((old self).cells(), old @is_after_gap, screen.bare(old @accents), @style)
+  claim @accents.is_empty() and not @is_after_gap and screen.bare(old @accents).size > 0
+
+  var text = ""
+  for accent in replace(edit @accents, []) { text.push_char(accent.alone) }
+  @write(text)
 }
 
 fn Decoder.write(edit self, text: Str) {
+  proved require latin.is_printable(text)
+  claim @cells() == screen.followed_by((old self).cells(), old @is_after_gap, text, @style)
+
   if @is_after_gap and @row.last() is some(previous) {
     // A space between two styles has neither, so that no underline or background sticks out.
     gap_style = if previous.style == @style { @style } else { Style {} }
@@ -93,7 +129,10 @@ fn Decoder.write(edit self, text: Str) {
   extend_row(edit @row, @style, text)
 }
 
-fn extend_row(edit row: Row, style: Style, text: Str) {
+fn extend_row(edit row: List<Span>, style: Style, text: Str) {
+  proved require latin.is_printable(text)
+  claim screen.span_cells(row) == screen.span_cells(old row) + screen.in_style(text, style)
+
   if edit row.last() is some(span) and span.style == style {
     span.text.add(text)
   } else {
@@ -104,10 +143,19 @@ fn extend_row(edit row: Row, style: Style, text: Str) {
 // Teletext begins each row as white on black. Italics and underlining last until they're turned
 // off.
 fn Decoder.end_row(edit self) {
+  claim @cells() == screen.with_row_ended(
+    screen.followed_by((old self).cells(), old @is_after_gap, screen.bare(old @accents), old @style)
+  )
+  claim @row.is_empty() and @accents.is_empty()
+  claim @is_after_gap == (old @is_after_gap and screen.bare(old @accents).size == 0)
+  claim @style == Style { ..old @style, color: :white, background: :black }
+
   if not @accents.is_empty() {
     @decoded.has_stray_accent = true
     @write_accents_alone()
   }
+
+  prove screen.has_open_row(@cells()) == not @row.is_empty()
 
   // Double-height text has an empty row between its lines.
   if not @row.is_empty() { @decoded.rows.push(replace(edit @row, [])) }

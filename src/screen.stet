@@ -1,0 +1,127 @@
+// What a subtitle's text field should put on screen, as terms for claims. None of this is built.
+// Each rule looks back from the end of the bytes that have been read so far.
+import ./latin { Accent }
+import ./teletext { Color, Row, Span, Style }
+
+// One byte of UTF-8 on screen, or the line feed that ends a row.
+pub data Cell { byte: u8, style: Style }
+
+pub const row_break: u8 = 0x8a
+
+pub spec fn line_feed() -> Cell { Cell { byte: '\n', style: Style {} } }
+pub spec fn in_style(text: [u8], style: Style) -> [Cell] { text.map(byte => Cell { byte, style }) }
+
+pub spec fn span_cells(spans: [Span]) -> [Cell] {
+  spans.flat_map(span => in_style(span.text, span.style))
+}
+
+pub spec fn cells(rows: [Row]) -> [Cell] { rows.flat_map(row => span_cells(row) + [line_feed()]) }
+
+// The whole of a field, whose last row needs no break.
+pub spec fn shown(field: [u8]) -> [Cell] { shown_so_far(field + [row_break]) }
+
+pub spec fn shown_so_far(bytes: [u8]) -> [Cell] {
+  byte = bytes.last() else return []
+  before = bytes[..bytes.size - 1]
+  written = followed_by(
+    shown_so_far(before),
+    has_gap(before),
+    text_of(byte, waiting_accents(before)),
+    style_after(before),
+  )
+  if byte == row_break { with_row_ended(written) } else { written }
+}
+
+// An empty row is left out.
+pub spec fn with_row_ended(so_far: [Cell]) -> [Cell] {
+  if has_open_row(so_far) { so_far + [line_feed()] } else { so_far }
+}
+
+pub spec fn has_open_row(so_far: [Cell]) -> Bool {
+  so_far.last() is some(cell) and cell.byte != '\n'
+}
+
+// A gap is one space, and only between two texts in a row. It has their style if they share one.
+pub spec fn followed_by(so_far: [Cell], is_after_gap: Bool, text: [u8], style: Style) -> [Cell] {
+  if text.size == 0 { return so_far }
+  if not (is_after_gap and has_open_row(so_far)) { return so_far + in_style(text, style) }
+  space = Cell {
+    byte: ' ',
+    style: if so_far[so_far.size - 1].style == style { style } else { Style {} },
+  }
+
+  so_far + [space] + in_style(text, style)
+}
+
+pub spec fn is_teletext_code(byte: u8) -> Bool {
+  byte <= 0x0f or byte == 0x18 or byte == 0x1c or byte == 0x1d
+}
+
+// An accent waits across these.
+pub spec fn is_control(byte: u8) -> Bool {
+  is_teletext_code(byte) or 0x80 <= byte <= 0x85 or byte == 0x8f
+}
+
+// A letter gets the accents that were waiting. A space or a row's end shows them by themselves.
+pub spec fn text_of(byte: u8, accents: [Accent]) -> [u8] {
+  if is_control(byte) or latin.accent(byte) is not none { return [] }
+  if byte == ' ' or byte == row_break { return bare(accents) }
+  latin.spelling(latin.character(byte) else '\u{fffd}', accents)
+}
+
+pub spec fn bare(accents: [Accent]) -> [u8] {
+  accents.flat_map(accent => utf8_of(Int(accent.alone)))
+}
+
+pub spec fn waiting_accents(bytes: [u8]) -> [Accent] {
+  byte = bytes.last() else return []
+  waiting = waiting_accents(bytes[..bytes.size - 1])
+  if latin.accent(byte) is some(accent) { return waiting + [accent] }
+  if is_control(byte) { waiting } else { [] }
+}
+
+// There has been a space or a teletext code since the last text.
+pub spec fn has_gap(bytes: [u8]) -> Bool {
+  byte = bytes.last() else return false
+  before = bytes[..bytes.size - 1]
+  if text_of(byte, waiting_accents(before)).size > 0 { return false }
+  byte == ' ' or is_teletext_code(byte) or has_gap(before)
+}
+
+pub spec fn style_after(bytes: [u8]) -> Style {
+  Style {
+    color: color_after(bytes),
+    background: background_after(bytes),
+    is_italic: is_switched_on(bytes, 0x80, 0x81),
+    is_underlined: is_switched_on(bytes, 0x82, 0x83),
+  }
+}
+
+pub spec fn color_after(bytes: [u8]) -> Color {
+  byte = bytes.last() else return :white
+  match byte {
+    0 => :black
+    1 => :red
+    2 => :green
+    3 => :yellow
+    4 => :blue
+    5 => :magenta
+    6 => :cyan
+    7 | 0x8a => :white
+    else => color_after(bytes[..bytes.size - 1])
+  }
+}
+
+pub spec fn background_after(bytes: [u8]) -> Color {
+  byte = bytes.last() else return :black
+  match byte {
+    0x1c | 0x8a => :black
+    0x1d => color_after(bytes)
+    else => background_after(bytes[..bytes.size - 1])
+  }
+}
+
+pub spec fn is_switched_on(bytes: [u8], on: u8, off: u8) -> Bool {
+  byte = bytes.last() else return false
+  byte == on or (byte != off and is_switched_on(bytes[..bytes.size - 1], on, off))
+}
