@@ -125,3 +125,45 @@ pub spec fn is_switched_on(bytes: [u8], on: u8, off: u8) -> Bool {
   byte = bytes.last() else return false
   byte == on or (byte != off and is_switched_on(bytes[..bytes.size - 1], on, off))
 }
+
+pub spec fn is_unknown(byte: u8) -> Bool {
+  not is_control(byte)
+    and byte != row_break
+    and latin.accent(byte) is none
+    and latin.character(byte) is none
+}
+
+// Some row in these bytes ends while an accent is waiting.
+pub spec fn has_stray_accent(bytes: [u8]) -> Bool {
+  byte = bytes.last() else return false
+  before = bytes[..bytes.size - 1]
+  (byte == row_break and waiting_accents(before).size > 0) or has_stray_accent(before)
+}
+
+// The rest of this file checks the rules above against what a viewer would expect of them.
+
+// An accent lands on the next letter and no later one, whatever padding or codes come between.
+pub proof fn accent_lands_on_its_letter(before: [u8], accent: Accent, between: [u8], letter: u8) {
+  require waiting_accents(before).size == 0, every byte in between { is_control(byte) }
+  require 'A' <= letter <= 'z'
+
+  spec start = before + [accent.byte] + between
+  spec glyph = in_style(latin.spelling(Char(letter), [accent]), style_after(start))
+  claim shown_so_far(start + [letter]).last_items(glyph.size) == glyph
+  claim waiting_accents(start + [letter]).size == 0
+
+  prove every count in 0..=between.size {
+    waiting_accents(before + [accent.byte] + between[..count]) == [accent]
+  }
+}
+
+// A color lasts until the next color or the end of the row.
+pub proof fn color_lasts(before: [u8], code: u8, words: [u8]) {
+  require code <= 7, every byte in words { byte > 7 and byte != row_break }
+  claim Int(color_after(before + [code] + words)) == code
+}
+
+// Nothing that comes later removes a letter, or changes its accent or its color.
+pub proof fn later_bytes_only_add(bytes: [u8], later: [u8]) {
+  claim shown_so_far(bytes).is_prefix_of(shown_so_far(bytes + later))
+}

@@ -46,11 +46,17 @@ spec fn Decoder.has_read(self, bytes: [u8]) -> Bool {
     and @style == screen.style_after(bytes)
     and @accents == screen.waiting_accents(bytes)
     and @is_after_gap == screen.has_gap(bytes)
+    and @decoded.has_unknown_bytes == bytes.any(byte => screen.is_unknown(byte))
+    and @decoded.has_stray_accent == screen.has_stray_accent(bytes)
 }
 
 pub fn decode(field: [u8]) -> Decoded {
   // Every letter is there, in order and in its row, with its own accents and style.
   claim screen.cells(result.rows) == screen.shown(field)
+
+  // Damage is noticed.
+  claim result.has_unknown_bytes == field.any(byte => screen.is_unknown(byte))
+  claim result.has_stray_accent == screen.has_stray_accent(field + [screen.row_break])
 
   var decoder = Decoder {}
   for at, byte in field {
@@ -147,6 +153,7 @@ fn Decoder.end_row(edit self) {
     screen.followed_by((old self).cells(), old @is_after_gap, screen.bare(old @accents), old @style)
   )
   claim @row.is_empty() and @accents.is_empty()
+  claim @decoded.has_stray_accent == (old @decoded.has_stray_accent or old @accents.size > 0)
   claim @is_after_gap == (old @is_after_gap and screen.bare(old @accents).size == 0)
   claim @style == Style { ..old @style, color: :white, background: :black }
 
