@@ -1,5 +1,6 @@
 // Writes captions as a WebVTT file.
 import ./layout { Alignment }
+import ./syntax
 import ./teletext { Color, Row, Span, Style }
 import ./timecode { Interval }
 
@@ -97,11 +98,15 @@ fn marked_up(span: Span) -> Text {
 }
 
 fn escape(text: Str) -> Text {
+  claim result == syntax.escaped(text)
+
   // A subtitle's words can't open a tag, or hold the arrow that would begin another cue.
   claim every byte in result.bytes { byte != '<' and byte != '>' }
 
   var escaped = ""
   for character in text.chars {
+    invariant escaped.bytes + syntax.escaped(_rest) == syntax.escaped(text)
+
     match character {
       '&' => escaped.add("&amp;")
       '<' => escaped.add("&lt;")
