@@ -1,4 +1,66 @@
 // What a WebVTT file should hold, as terms for claims. None of this is built.
+import ./teletext { Color, Row, Span, Style }
+import ./webvtt { Caption }
+
+pub spec fn cues(captions: [Caption]) -> [u8] { captions.flat_map(caption => cue(caption)) }
+
+// A blank line, the times and the position, and then a line for each row.
+pub spec fn cue(caption: Caption) -> [u8] {
+  "\n" + timing_line(caption) + "\n" + lines(caption.rows)
+}
+
+pub spec fn timing_line(caption: Caption) -> [u8] {
+  top: [u8] = if caption.top_percent is some(percent) {
+    " line:" + signed_decimal(percent) + "%"
+  } else {
+    ""
+  }
+
+  side: [u8] = match caption.alignment {
+    :left => " position:10% align:left"
+    :center => ""
+    :right => " position:90% align:right"
+  }
+
+  clock(caption.shown.begin_ms) + " --> " + clock(caption.shown.end_ms) + top + side
+}
+
+pub spec fn clock(ms: Int) -> [u8] {
+  seconds = ms / 1000
+  minutes = seconds / 60
+  zero_padded(minutes / 60, 2)
+    + ":"
+    + zero_padded(minutes % 60, 2)
+    + ":"
+    + zero_padded(seconds % 60, 2)
+    + "."
+    + zero_padded(ms % 1000, 3)
+}
+
+pub spec fn lines(rows: [Row]) -> [u8] { rows.flat_map(row => line(row) + "\n") }
+pub spec fn line(spans: [Span]) -> [u8] { spans.flat_map(span => styled(span)) }
+
+// Each span closes its own tags, so no style runs on to other words.
+pub spec fn styled(span: Span) -> [u8] {
+  style = span.style
+  underlined = tagged(style.is_underlined, "u", "", escaped(span.text))
+  italic = tagged(style.is_italic, "i", "", underlined)
+  tagged(class_list(style).size > 0, "c", class_list(style), italic)
+}
+
+spec fn tagged(is_wanted: Bool, tag: [u8], classes: [u8], inner: [u8]) -> [u8] {
+  if is_wanted { "<" + tag + classes + ">" + inner + "</" + tag + ">" } else { inner }
+}
+
+pub spec fn class_list(style: Style) -> [u8] {
+  background = webvtt.readable_background(style)
+  text_class: [u8] = if style.color == :white { "" } else { "." + css_name(style.color) }
+  if background == :black { text_class } else { text_class + ".bg_" + css_name(background) }
+}
+
+spec fn css_name(color: Color) -> [u8] {
+  if color == :green { "lime" } else { color.name }
+}
 
 pub spec fn escaped(text: [u8]) -> [u8] { text.flat_map(byte => escaped_byte(byte)) }
 

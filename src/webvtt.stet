@@ -26,23 +26,56 @@ table alignment_settings(alignment: Alignment) -> Str {
 }
 
 pub fn write(captions: [Caption]) -> Text {
-  var file = "WEBVTT\n" + style_sheet(captions)
+  // After the heading, the file is each caption's cue, once and in order, and nothing else.
+  claim result == "WEBVTT\n" + style_sheet(captions) + syntax.cues(in_order(captions))
 
-  // WebVTT needs its cues in the order in which they begin.
-  for caption in captions.sorted_by(each => each.shown.begin_ms) {
-    file.add("\n{timestamp(caption.shown.begin_ms)} --> {timestamp(caption.shown.end_ms)}")
-    if caption.top_percent is some(top) { file.add(" line:{top}%") }
-    file.add("{alignment_settings(caption.alignment)}\n")
-    for row in caption.rows {
-      for span in row { file.add(marked_up(span)) }
-      file.add("\n")
-    }
+  var file = "WEBVTT\n" + style_sheet(captions)
+  spec heading = file.bytes
+  sorted = in_order(captions)
+  for at, caption in sorted {
+    invariant file == heading + syntax.cues(sorted[..at])
+
+    add_cue(edit file, caption)
   }
 
   file
 }
 
+// WebVTT needs its cues in the order in which they begin.
+fn in_order(captions: [Caption]) -> List<Caption> {
+  claim is_permutation(result, captions)
+  claim every index in 1..result.size {
+    result[index - 1].shown.begin_ms <= result[index].shown.begin_ms
+  }
+
+  captions.sorted_by(each => each.shown.begin_ms)
+}
+
+fn add_cue(edit file: Text, caption: Caption) {
+  claim file == (old file).bytes + syntax.cue(caption)
+
+  file.add("\n{timestamp(caption.shown.begin_ms)} --> {timestamp(caption.shown.end_ms)}")
+  if caption.top_percent is some(top) { file.add(" line:{top}%") }
+  file.add("{alignment_settings(caption.alignment)}\n")
+  spec start = file.bytes
+  prove start == (old file).bytes + "\n" + syntax.timing_line(caption) + "\n"
+  for at, row in caption.rows {
+    invariant file == start + syntax.lines(caption.rows[..at])
+
+    add_line(edit file, row)
+  }
+}
+
+fn add_line(edit file: Text, row: Row) {
+  claim file == (old file).bytes + syntax.line(row) + "\n"
+
+  for span in row { file.add(marked_up(span)) }
+  file.add("\n")
+}
+
 fn timestamp(ms: Int) -> Text {
+  claim if ms >= 0 { result == syntax.clock(ms) }
+
   clock = [ms / 3_600_000, ms / 60_000 % 60, ms / 1000 % 60].map(part => part.zero_pad(2)).join(":")
   "{clock}.{(ms % 1000).zero_pad(3)}"
 }
@@ -80,7 +113,7 @@ fn classes(style: Style) -> List<Text> {
   names
 }
 
-fn readable_background(style: Style) -> Color {
+pub fn readable_background(style: Style) -> Color {
   // No word is hidden by a background of its own color, and any other background is kept.
   claim result != style.color
   claim if style.background != style.color { result == style.background }
@@ -90,6 +123,8 @@ fn readable_background(style: Style) -> Color {
 }
 
 fn marked_up(span: Span) -> Text {
+  claim result == syntax.styled(span)
+
   var text = escape(span.text)
   if span.style.is_underlined { text = "<u>{text}</u>" }
   if span.style.is_italic { text = "<i>{text}</i>" }
