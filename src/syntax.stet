@@ -1,4 +1,5 @@
 // What a WebVTT file should hold, as terms for claims. None of this is built.
+import ./latin
 import ./teletext { Color, Row, Span, Style }
 import ./webvtt { Caption }
 
@@ -93,4 +94,47 @@ pub proof fn escaped_text_reads_back(text: [u8]) {
     escaped_text_reads_back(text[1..])
     prove escaped(text) == escaped_byte(text[0]) + escaped(text[1..])
   }
+}
+
+// No words can end a cue early or begin another, which would take a blank line or an arrow.
+pub proof fn row_is_one_harmless_line(row: Row) {
+  claim latin.is_printable(line(row))
+  claim every at in 0..line(row).size { not appears_at(line(row), "-->", at) }
+
+  line_is_harmless(row)
+}
+
+// The text has no control code, and can't complete an arrow, whatever comes before it.
+spec fn is_harmless(text: [u8]) -> Bool {
+  every at, byte in text {
+    byte >= ' ' and (byte != '>' or (at > 0 and text[at - 1] != '-'))
+  }
+}
+
+proof fn line_is_harmless(spans: [Span]) {
+  claim is_harmless(line(spans)) and line(spans).size >= spans.size
+
+  if spans.last() is some(span) {
+    line_is_harmless(spans[..spans.size - 1])
+    span_is_harmless(span)
+  }
+}
+
+proof fn span_is_harmless(span: Span) {
+  claim is_harmless(styled(span)) and styled(span).size > 0
+
+  style = span.style
+  prove every byte in escaped(span.text) { byte >= ' ' and byte != '>' }
+  prove every byte in class_list(style) { byte >= '.' and byte != '>' }
+  underlined = tagged(style.is_underlined, "u", "", escaped(span.text))
+  italic = tagged(style.is_italic, "i", "", underlined)
+  tag_is_harmless(style.is_underlined, "u", "", escaped(span.text))
+  tag_is_harmless(style.is_italic, "i", "", underlined)
+  tag_is_harmless(class_list(style).size > 0, "c", class_list(style), italic)
+}
+
+proof fn tag_is_harmless(is_wanted: Bool, tag: [u8], classes: [u8], inner: [u8]) {
+  require is_harmless(inner), tag.size == 1, tag[0] >= 'a'
+  require every byte in classes { byte >= '.' and byte != '>' }
+  claim is_harmless(tagged(is_wanted, tag, classes, inner))
 }
