@@ -29,8 +29,26 @@ pub fn Block.kind(self) -> Kind {
   }
 }
 
+// The fields are where EBU Tech 3264 puts them.
+pub spec fn Block.is_read_from(self, bytes: [u8]) -> Bool {
+  bytes.size >= 16
+    and @id.group == bytes[0]
+    and @id.number == bytes[1] + 256 * bytes[2]
+    and @extension == bytes[3]
+    and parts(@time_in) == bytes[5..9]
+    and parts(@time_out) == bytes[9..13]
+    and @row == bytes[13]
+    and @alignment == layout.alignment(bytes[14])
+    and @id.is_comment == (bytes[15] == 1)
+    and @text == bytes[16..]
+}
+
+spec fn parts(time: Timecode) -> [u8] { [time.hours, time.minutes, time.seconds, time.frames] }
+
 // A block that's cut short keeps the text that it has. Returns none if it ends before its text.
 pub fn parse(bytes: [u8]) -> Block? {
+  claim if result is some(block) { block.is_read_from(bytes) } else { bytes.size < 16 }
+
   if bytes.size < text_offset { return none }
   Block {
     id: Id { group: bytes[0], number: try bytes.le16(1), is_comment: bytes[15] == 1 },

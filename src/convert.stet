@@ -32,8 +32,9 @@ pub fn convert(file: [u8], start: Timecode? = none, is_past_midnight: Bool = fal
   var conversion = Conversion { timeline, grid: head.grid }
   if head.disowns_times { conversion.notices.push(:disowned_times) }
 
-  text_blocks = read_text_blocks(file[header.size..], head, edit conversion.notices)
-  conversion.add_all(blocks.assemble(text_blocks))
+  body = read_body(file[header.size..], head)
+  conversion.notices.extend(body.notices)
+  conversion.add_all(blocks.assemble(body.text_blocks))
 
   if conversion.captions.is_empty()
       and conversion.notices.any(notice => notice is :subtitle(:before_start, _, _)) {
@@ -52,10 +53,47 @@ fn choose_start(head: Header, override: Timecode?) -> Timecode {
   start
 }
 
+data Body { text_blocks: List<Block>, notices: List<Notice> }
+
+spec fn pieces(body: [u8]) -> [List<u8>] { body.chunks(128).remaining() }
+
+spec fn holds_text(piece: [u8]) -> Bool {
+  piece.size >= 16 and (piece[3] < 0xf0 or piece[3] == 0xff)
+}
+
+spec fn are_read_from(text_blocks: [Block], text_pieces: [List<u8>]) -> Bool {
+  text_blocks.size == text_pieces.size
+    and every index, block in text_blocks { block.is_read_from(text_pieces[index]) }
+}
+
+// If the block at this position is cut short or holds no text, a notice says so.
+spec fn is_explained(piece: [u8], position: Int, notices: [Notice]) -> Bool {
+  (piece.size == 128 or any notice in notices { notice is :cut_short(at, _) and at == position })
+    and (piece.size < 16 or holds_text(piece) or any notice in notices {
+      notice is :user_data(at) | :reserved_block(at) and at == position
+    })
+}
+
 // Every block in the file is read, since many tools write too low a count in the header.
-fn read_text_blocks(body: [u8], head: Header, edit notices: List<Notice>) -> List<Block> {
-  var text_blocks = List<Block>(), position = 0
+fn read_body(body: [u8], head: Header) -> Body {
+  // Each block of text is read, once and in order, and each other block is reported.
+  claim are_read_from(result.text_blocks, pieces(body).filter(piece => holds_text(piece)))
+  claim every index, piece in pieces(body) { is_explained(piece, index + 1, result.notices) }
+  claim if head.block_count is some(promised) and promised > pieces(body).size {
+    any notice in result.notices { notice is :missing_blocks(_, _) }
+  }
+
+  claim every notice in result.notices { notice is not :subtitle(_, _, _) }
+
+  var text_blocks = List<Block>(), notices = List<Notice>(), position = 0
   for bytes in body.chunks(blocks.size) {
+    invariant 0 <= position <= pieces(body).size and _rest.remaining() == pieces(body)[position..]
+    invariant are_read_from(
+      text_blocks,
+      pieces(body)[..position].filter(piece => holds_text(piece)),
+    )
+    invariant every index in 0..position { is_explained(pieces(body)[index], index + 1, notices) }
+
     position += 1
     if bytes.size < blocks.size { notices.push(:cut_short(position, bytes.size)) }
     block = blocks.parse(bytes) else continue
@@ -70,7 +108,7 @@ fn read_text_blocks(body: [u8], head: Header, edit notices: List<Notice>) -> Lis
     notices.push(:missing_blocks(promised, position))
   }
 
-  text_blocks
+  Body { text_blocks, notices }
 }
 
 pub fn Conversion.drop_count(self) -> Int { @notices.count(notice => notice.is_drop()) }
