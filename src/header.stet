@@ -19,7 +19,38 @@ pub table Refusal    | message: Str {
   not_latin          | "its header names an alphabet other than Latin, which isn't supported"
 }
 
+spec fn are_digits(bytes: [u8]) -> Bool {
+  every byte in bytes { '0' <= byte <= '9' }
+}
+
+spec fn two_digits(file: [u8], at: Int) -> Int {
+  require 0 <= at and at + 2 <= file.size
+
+  10 * (file[at] - '0') + (file[at + 1] - '0')
+}
+
 pub fn parse(file: [u8]) -> Header {
+  // A Latin file at either of the format's frame rates is accepted.
+  claim if file.size >= 1024
+      and (file[3..11] == "STL25.01" or file[3..11] == "STL30.01")
+      and file[12..14] == "00" {
+    succeeds
+  }
+
+  // The rate and the start are the ones in the file.
+  claim if succeeds { file.size >= 1024 and result.rate == two_digits(file, 6) }
+  claim if succeeds {
+    if are_digits(file[256..264]) {
+      result.start is some(start)
+        and start.hours == two_digits(file, 256)
+        and start.minutes == two_digits(file, 258)
+        and start.seconds == two_digits(file, 260)
+        and start.frames == two_digits(file, 262)
+    } else {
+      result.start is none
+    }
+  }
+
   if file.size < size { fail Refusal.too_short }
   rate = parse_rate(file[3..11])
 
