@@ -1,8 +1,10 @@
 // Turns the bytes of an EBU STL file into captions, and notices about what was changed or left out.
+import ./account
 import ./blocks { Block, Subtitle }
 import ./header { Header }
 import ./layout { Grid }
 import ./report { Notice, Remark }
+import ./screen
 import ./teletext { Decoded, Row }
 import ./timecode { Interval, Timecode, Timeline }
 import ./webvtt { Caption }
@@ -25,6 +27,26 @@ pub fn convert(file: [u8], start: Timecode? = none, is_past_midnight: Bool = fal
   claim if succeeds {
     result.timeline.start == (start else header.parse(file).start)
       and result.timeline.rate == header.parse(file).rate
+      and result.timeline.is_past_midnight == is_past_midnight
+  }
+
+  // Once the header and the start are accepted, nothing in the blocks can stop the conversion.
+  claim if header.parse(file) returns head {
+    succeeds == ((start else head.start) is some(time) and time.exists_at(head.rate))
+  }
+
+  // Each subtitle in the file gives its own caption, or else a notice that it was dropped.
+  claim if succeeds {
+    subtitles = blocks.assemble(read_body(file[1024..], header.parse(file)).text_blocks)
+    account.has_captions(result.captions, subtitles, result.timeline)
+      and account.has_drops(account.drops(result.notices), subtitles, result.timeline)
+  }
+
+  // What's noticed about the blocks is passed on.
+  claim if succeeds {
+    every notice in read_body(file[1024..], header.parse(file)).notices {
+      result.notices.has(notice)
+    }
   }
 
   head = header.parse(file)
@@ -114,39 +136,81 @@ fn read_body(body: [u8], head: Header) -> Body {
 pub fn Conversion.drop_count(self) -> Int { @notices.count(notice => notice.is_drop()) }
 
 fn Conversion.add_all(edit self, subtitles: [Subtitle]) {
+  proved require @captions.is_empty() and account.drops(@notices).size == 0
+
   // Each subtitle is accounted for, by one caption or by one notice that it was dropped.
   claim @captions.size + @drop_count() == old @captions.size + old @drop_count() + subtitles.size
+  claim account.has_captions(@captions, subtitles, @timeline)
+  claim account.has_drops(account.drops(@notices), subtitles, @timeline)
+  claim (old @notices).is_prefix_of(@notices)
 
-  for subtitle in subtitles { @add(subtitle) }
+  for at, subtitle in subtitles {
+    invariant account.has_captions(@captions, subtitles[..at], @timeline)
+    invariant account.has_drops(account.drops(@notices), subtitles[..at], @timeline)
+    invariant (old @notices).is_prefix_of(@notices)
+
+    @add(subtitle)
+  }
 }
 
 fn Conversion.add(edit self, subtitle: Subtitle) {
   claim @captions.size + @drop_count() == old @captions.size + old @drop_count() + 1
+  spec reason = account.reason_to_drop(subtitle, old @timeline)
+  claim if reason is none {
+    @captions.last() is some(caption)
+      and @captions == old @captions + [caption]
+      and account.is_caption_of(caption, subtitle, @timeline)
+      and account.drops(@notices) == account.drops(old @notices)
+  } else {
+    @captions == old @captions
+      and @notices.last() is some(notice)
+      and account.drops(@notices) == account.drops(old @notices) + [notice]
+      and account.tells(notice, reason, subtitle)
+  }
+
+  claim (old @notices).is_prefix_of(@notices)
 
   first = subtitle.first()
   decoded = teletext.decode(subtitle.text())
-  var remarks = find_damage(subtitle, decoded)
-  if first.id.is_comment {
-    // A comment's text may be in any encoding, and no damage to it affects the captions.
-    remarks = [:comment]
-  } else if decoded.rows.is_empty() {
-    remarks.push(:no_text)
-  } else {
-    match @timeline.timing(first.time_in, first.time_out) {
-      :whole(shown) => @captions.push(@caption(first, shown, decoded.rows))
-      :clipped(shown) => {
-        @captions.push(@caption(first, shown, decoded.rows))
-        remarks.push(:clipped)
-      }
-      :before_start => remarks.push(:before_start)
-      :no_such_time => remarks.push(:no_such_time)
-      :no_duration => remarks.push(:no_duration)
-    }
-  }
+  prove screen.cells(decoded.rows) == account.words(subtitle)
+  prove decoded.rows.is_empty() == (account.words(subtitle).size == 0)
 
-  for remark in remarks {
-    @notices.push(:subtitle(remark, first, decoded.plain_text()))
+  // A comment's text may be in any encoding, and no damage to it affects the captions.
+  if first.id.is_comment { return @tell(:comment, subtitle, decoded) }
+
+  @tell_of_damage(subtitle, decoded)
+  if decoded.rows.is_empty() { return @tell(:no_text, subtitle, decoded) }
+  match @timeline.timing(first.time_in, first.time_out) {
+    :whole(shown) => @captions.push(@caption(first, shown, decoded.rows))
+    :clipped(shown) => {
+      @captions.push(@caption(first, shown, decoded.rows))
+      @tell(:clipped, subtitle, decoded)
+    }
+    :before_start => @tell(:before_start, subtitle, decoded)
+    :no_such_time => @tell(:no_such_time, subtitle, decoded)
+    :no_duration => @tell(:no_duration, subtitle, decoded)
   }
+}
+
+fn Conversion.tell(edit self, remark: Remark, subtitle: Subtitle, decoded: Decoded) {
+  proved require screen.cells(decoded.rows) == account.words(subtitle)
+  claim @notices.last() is some(notice)
+    and @notices == old @notices + [notice]
+    and account.tells(notice, remark, subtitle)
+  claim account.drops(@notices)
+    == account.drops(old @notices) + if remark.is_drop { [@notices[@notices.size - 1]] } else { [] }
+  claim @drop_count() == old @drop_count() + if remark.is_drop { 1 } else { 0 }
+
+  @notices.push(:subtitle(remark, subtitle.first(), decoded.plain_text()))
+}
+
+fn Conversion.tell_of_damage(edit self, subtitle: Subtitle, decoded: Decoded) {
+  proved require screen.cells(decoded.rows) == account.words(subtitle)
+  claim (old @notices).is_prefix_of(@notices)
+  claim account.drops(@notices) == account.drops(old @notices)
+  claim @drop_count() == old @drop_count()
+
+  for remark in find_damage(subtitle, decoded) { @tell(remark, subtitle, decoded) }
 }
 
 fn Conversion.caption(self, first: Block, shown: Interval, rows: [Row]) -> Caption {

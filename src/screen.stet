@@ -140,6 +140,15 @@ pub spec fn has_stray_accent(bytes: [u8]) -> Bool {
   (byte == row_break and waiting_accents(before).size > 0) or has_stray_accent(before)
 }
 
+// A report quotes the words with no styles, and with a slash between rows.
+pub spec fn is_quoted_by(words: [Cell], quote: [u8]) -> Bool {
+  if words.size == 0 { quote.size == 0 } else { quote + " / " == on_one_line(words) }
+}
+
+pub spec fn on_one_line(words: [Cell]) -> [u8] {
+  words.flat_map(cell => if cell.byte == '\n' { " / ".bytes } else { [cell.byte] })
+}
+
 // The rest of this file checks the rules above against what a viewer would expect of them.
 
 // An accent lands on the next letter and no later one, whatever padding or codes come between.

@@ -26,7 +26,36 @@ pub data Decoded {
 
 // The words alone, on one line.
 pub fn Decoded.plain_text(self) -> Text {
+  claim screen.is_quoted_by(screen.cells(@rows), result)
+
+  proof rows_are_quoted(@rows)
   @rows.map(row => row.map(span => span.text).join("")).join(" / ")
+}
+
+proof fn rows_are_quoted(rows: [Row]) {
+  claim screen.is_quoted_by(
+    screen.cells(rows),
+    rows.map(row => row.map(span => span.text).join("")).join(" / "),
+  )
+
+  if rows.last() is some(last) {
+    rows_are_quoted(rows[..rows.size - 1])
+    spans_are_quoted(last)
+  }
+}
+
+proof fn spans_are_quoted(spans: [Span]) {
+  claim screen.on_one_line(screen.span_cells(spans)) == spans.map(span => span.text).join("")
+
+  if spans.last() is some(last) {
+    spans_are_quoted(spans[..spans.size - 1])
+    text_is_quoted(last.text, last.style)
+  }
+}
+
+proof fn text_is_quoted(text: [u8], style: Style) {
+  require every byte in text { byte != '\n' }
+  claim screen.on_one_line(screen.in_style(text, style)) == text
 }
 
 type Decoder {

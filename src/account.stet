@@ -1,0 +1,58 @@
+// What a conversion owes for each subtitle, as terms for claims. None of this is built.
+import ./blocks { Subtitle }
+import ./report { Notice, Remark }
+import ./screen { Cell }
+import ./timecode { Timeline, Timing }
+import ./webvtt { Caption }
+
+// The text of all of a subtitle's blocks, in order.
+pub spec fn field(subtitle: Subtitle) -> [u8] { subtitle.blocks.flat_map(block => block.text) }
+
+pub spec fn words(subtitle: Subtitle) -> [Cell] { screen.shown(field(subtitle)) }
+
+pub spec fn timing(subtitle: Subtitle, timeline: Timeline) -> Timing {
+  timeline.timing(subtitle.blocks[0].time_in, subtitle.blocks[0].time_out)
+}
+
+pub spec fn reason_to_drop(subtitle: Subtitle, timeline: Timeline) -> Remark? {
+  if subtitle.blocks[0].id.is_comment { return :comment }
+  if words(subtitle).size == 0 { return :no_text }
+  match timing(subtitle, timeline) {
+    :whole(_) | :clipped(_) => none
+    :before_start => :before_start
+    :no_such_time => :no_such_time
+    :no_duration => :no_duration
+  }
+}
+
+// The caption has this subtitle's own words, styles and times.
+pub spec fn is_caption_of(caption: Caption, subtitle: Subtitle, timeline: Timeline) -> Bool {
+  screen.cells(caption.rows) == words(subtitle)
+    and timing(subtitle, timeline) is :whole(shown) | :clipped(shown)
+    and caption.shown == shown
+}
+
+// The notice names this subtitle, and quotes its words.
+pub spec fn tells(notice: Notice, remark: Remark?, subtitle: Subtitle) -> Bool {
+  notice is :subtitle(said, first, quote)
+    and remark == said
+    and first == subtitle.blocks[0]
+    and screen.is_quoted_by(words(subtitle), quote)
+}
+
+// The captions are those of the subtitles that there's no reason to drop, once each and in order.
+pub spec fn has_captions(captions: [Caption], subtitles: [Subtitle], timeline: Timeline) -> Bool {
+  kept = subtitles.filter(subtitle => reason_to_drop(subtitle, timeline) is none)
+  captions.size == kept.size
+    and every index, caption in captions { is_caption_of(caption, kept[index], timeline) }
+}
+
+pub spec fn drops(notices: [Notice]) -> [Notice] { notices.filter(notice => notice.is_drop()) }
+
+// Each of the other subtitles has one notice that it was dropped, with the true reason.
+pub spec fn has_drops(drop_notices: [Notice], subtitles: [Subtitle], timeline: Timeline) -> Bool {
+  dropped = subtitles.filter(subtitle => reason_to_drop(subtitle, timeline) is not none)
+  drop_notices.size == dropped.size and every index, notice in drop_notices {
+    tells(notice, reason_to_drop(dropped[index], timeline), dropped[index])
+  }
+}
