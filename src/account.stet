@@ -56,3 +56,33 @@ pub spec fn has_drops(drop_notices: [Notice], subtitles: [Subtitle], timeline: T
     tells(notice, reason_to_drop(dropped[index], timeline), dropped[index])
   }
 }
+
+// What has to be said of a subtitle besides a drop. A comment's damage affects no caption.
+pub spec fn calls_for(remark: Remark, subtitle: Subtitle, timeline: Timeline) -> Bool {
+  if subtitle.blocks[0].id.is_comment { return false }
+  if remark == :clipped {
+    return words(subtitle).size > 0 and timing(subtitle, timeline) is :clipped(_)
+  }
+
+  has_damage(remark, subtitle)
+}
+
+pub spec fn has_damage(remark: Remark, subtitle: Subtitle) -> Bool {
+  match remark {
+    :incomplete => not subtitle.is_complete()
+    :mixed_times => any block in subtitle.blocks {
+      not blocks.same_times(block, subtitle.blocks[0])
+    }
+    :stray_accent => screen.has_stray_accent(field(subtitle) + [screen.row_break])
+    :unknown_bytes => field(subtitle).any(byte => screen.is_unknown(byte))
+    else => false
+  }
+}
+
+pub spec fn has_remarks(notices: [Notice], subtitle: Subtitle, timeline: Timeline) -> Bool {
+  every remark: Remark {
+    if calls_for(remark, subtitle, timeline) {
+      any notice in notices { tells(notice, remark, subtitle) }
+    }
+  }
+}

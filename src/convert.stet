@@ -42,6 +42,13 @@ pub fn convert(file: [u8], start: Timecode? = none, is_past_midnight: Bool = fal
       and account.has_drops(account.drops(result.notices), subtitles, result.timeline)
   }
 
+  // A subtitle that's damaged or shortened is reported too.
+  claim if succeeds {
+    every subtitle in blocks.assemble(read_body(file[1024..], header.parse(file)).text_blocks) {
+      account.has_remarks(result.notices, subtitle, result.timeline)
+    }
+  }
+
   // What's noticed about the blocks is passed on.
   claim if succeeds {
     every notice in read_body(file[1024..], header.parse(file)).notices {
@@ -142,11 +149,13 @@ fn Conversion.add_all(edit self, subtitles: [Subtitle]) {
   claim @captions.size + @drop_count() == old @captions.size + old @drop_count() + subtitles.size
   claim account.has_captions(@captions, subtitles, @timeline)
   claim account.has_drops(account.drops(@notices), subtitles, @timeline)
+  claim every subtitle in subtitles { account.has_remarks(@notices, subtitle, @timeline) }
   claim (old @notices).is_prefix_of(@notices)
 
   for at, subtitle in subtitles {
     invariant account.has_captions(@captions, subtitles[..at], @timeline)
     invariant account.has_drops(account.drops(@notices), subtitles[..at], @timeline)
+    invariant every done in subtitles[..at] { account.has_remarks(@notices, done, @timeline) }
     invariant (old @notices).is_prefix_of(@notices)
 
     @add(subtitle)
@@ -168,6 +177,7 @@ fn Conversion.add(edit self, subtitle: Subtitle) {
       and account.tells(notice, reason, subtitle)
   }
 
+  claim account.has_remarks(@notices, subtitle, @timeline)
   claim (old @notices).is_prefix_of(@notices)
 
   first = subtitle.first()
@@ -177,6 +187,10 @@ fn Conversion.add(edit self, subtitle: Subtitle) {
 
   // A comment's text may be in any encoding, and no damage to it affects the captions.
   if first.id.is_comment { return @tell(:comment, subtitle, decoded) }
+
+  prove every remark: Remark {
+    find_damage(subtitle, decoded).has(remark) == account.has_damage(remark, subtitle)
+  }
 
   @tell_of_damage(subtitle, decoded)
   if decoded.rows.is_empty() { return @tell(:no_text, subtitle, decoded) }
@@ -206,6 +220,10 @@ fn Conversion.tell(edit self, remark: Remark, subtitle: Subtitle, decoded: Decod
 
 fn Conversion.tell_of_damage(edit self, subtitle: Subtitle, decoded: Decoded) {
   proved require screen.cells(decoded.rows) == account.words(subtitle)
+  claim every remark in find_damage(subtitle, decoded) {
+    any notice in @notices { account.tells(notice, remark, subtitle) }
+  }
+
   claim (old @notices).is_prefix_of(@notices)
   claim account.drops(@notices) == account.drops(old @notices)
   claim @drop_count() == old @drop_count()
