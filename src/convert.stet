@@ -23,6 +23,9 @@ pub table BadStart | message: Str {
 }
 
 pub fn convert(file: [u8], start: Timecode? = none, is_past_midnight: Bool = false) -> Conversion {
+  claim never panics
+  claim terminates
+
   // The start is the user's if there is one, and otherwise the header's. The rate is the header's.
   claim if succeeds {
     result.timeline.start == (start else header.parse(file).start)

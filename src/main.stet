@@ -11,6 +11,10 @@ import ./webvtt
 
 const program = "stl2vtt"
 
+// The only file that's ever written is the one that `run` saves the captions to.
+claim never uses files except [files.read, io.save_or_print]
+claim never uses io.save_or_print except [run]
+
 // Converts an EBU Tech 3264 (STL) subtitle file to WebVTT, and reports what it drops.
 data Options {
   file: cli.File,       // the subtitle file
@@ -36,6 +40,33 @@ fn main() -> u8 {
 }
 
 fn run(options: Options) -> Exit {
+  // Nothing is saved until the output has been found not to be the input.
+  claim before io.save_or_print(target, _) {
+    if target is some(path) {
+      any io.is_same_file(first, second) returned false {
+        first == options.file.path() and second == path
+      }
+    }
+  }
+
+  // The captions that are written are the conversion's, all of them.
+  claim before webvtt.write(captions) {
+    last convert.convert returned conversion and captions == conversion.captions
+  }
+
+  // Exit codes 0 and 1 mean that the named file was converted as the options say, and that its
+  // report and its captions were both written. Code 0 means that no notice calls for a review.
+  claim if result is :converted | :needs_review {
+    any convert.convert(file, start, is_past_midnight) returned conversion {
+      (any io.read(path, _) returned contents { path == options.file.path() and contents == file })
+        and start == options.start
+        and is_past_midnight == options.past_midnight
+        and print_report(_, conversion) returned true
+        and io.save_or_print returned _
+        and (result is :needs_review) == conversion.notices.any(notice => notice.needs_review())
+    }
+  }
+
   name = options.file.text()
   file = io.read(options.file.path()) catch e { return stop(:refused, "{e.unquoted()}") }
   if options.out is some(out) {
@@ -62,6 +93,10 @@ fn run(options: Options) -> Exit {
 
 // Returns whether all of the report was written.
 fn print_report(name: Str, conversion: Conversion) -> Bool {
+  claim if result {
+    every notice in conversion.notices { print_line(name, notice.message()) returned true }
+  }
+
   if conversion.notices.is_empty() { return true }
   for notice in conversion.notices {
     if not print_line(name, notice.message()) { return false }
@@ -76,6 +111,8 @@ fn print_report(name: Str, conversion: Conversion) -> Bool {
 // Each line names the file, so that the reports of a whole archive can share one log.
 // `io.print_error` wouldn't do, since it ignores a write that fails.
 fn print_line(name: Str, message: Str) -> Bool {
+  claim result == Stderr.write returned :done
+
   line = printf.replace_control_chars("{name}: {message}")
   Stderr.write("{line}\n") is :done
 }

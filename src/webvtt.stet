@@ -26,6 +26,9 @@ table alignment_settings(alignment: Alignment) -> Str {
 }
 
 pub fn write(captions: [Caption]) -> Text {
+  claim never panics
+  claim terminates
+
   // After the heading, the file is each caption's cue, once and in order, and nothing else.
   claim result == "WEBVTT\n" + style_sheet(captions) + syntax.cues(in_order(captions))
 
