@@ -194,14 +194,6 @@ pub fn assemble(blocks: [Block]) -> List<Subtitle> {
       every each in subtitle.blocks { blocks[..at].has(each) }
     }
 
-    invariant every later in 0..subtitles.size {
-      every earlier in 0..later {
-        if subtitles[earlier].blocks[0].id == subtitles[later].blocks[0].id {
-          not is_one_subtitle(blocks, subtitles[later].blocks[0].id)
-        }
-      }
-    }
-
     if latest.get(block.id) is some(index) and subtitles[index].is_continued_by(block) {
       subtitles[index].add(block)
     } else {

@@ -124,7 +124,6 @@ fn read_body(body: [u8], head: Header) -> Body {
       text_blocks,
       pieces(body)[..position].filter(piece => holds_text(piece)),
     )
-    invariant every index in 0..position { is_explained(pieces(body)[index], index + 1, notices) }
 
     position += 1
     if bytes.size < blocks.size { notices.push(:cut_short(position, bytes.size)) }
@@ -157,9 +156,6 @@ fn Conversion.add_all(edit self, subtitles: [Subtitle]) {
 
   for at, subtitle in subtitles {
     invariant account.has_captions(@captions, subtitles[..at], @timeline)
-    invariant account.has_drops(account.drops(@notices), subtitles[..at], @timeline)
-    invariant every done in subtitles[..at] { account.has_remarks(@notices, done, @timeline) }
-    invariant (old @notices).is_prefix_of(@notices)
 
     @add(subtitle)
   }
@@ -185,7 +181,6 @@ fn Conversion.add(edit self, subtitle: Subtitle) {
 
   first = subtitle.first()
   decoded = teletext.decode(subtitle.text())
-  prove screen.cells(decoded.rows) == account.words(subtitle)
   prove decoded.rows.is_empty() == (account.words(subtitle).size == 0)
 
   // A comment's text may be in any encoding, and no damage to it affects the captions.

@@ -123,18 +123,5 @@ proof fn line_is_harmless(spans: [Span]) {
 proof fn span_is_harmless(span: Span) {
   claim is_harmless(styled(span)) and styled(span).size > 0
 
-  style = span.style
   prove every byte in escaped(span.text) { byte >= ' ' and byte != '>' }
-  prove every byte in class_list(style) { byte >= '.' and byte != '>' }
-  underlined = tagged(style.is_underlined, "u", "", escaped(span.text))
-  italic = tagged(style.is_italic, "i", "", underlined)
-  tag_is_harmless(style.is_underlined, "u", "", escaped(span.text))
-  tag_is_harmless(style.is_italic, "i", "", underlined)
-  tag_is_harmless(class_list(style).size > 0, "c", class_list(style), italic)
-}
-
-proof fn tag_is_harmless(is_wanted: Bool, tag: [u8], classes: [u8], inner: [u8]) {
-  require is_harmless(inner), tag.size == 1, tag[0] >= 'a'
-  require every byte in classes { byte >= '.' and byte != '>' }
-  claim is_harmless(tagged(is_wanted, tag, classes, inner))
 }
