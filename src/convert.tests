@@ -67,6 +67,8 @@ test "blocks that aren't text are reported, and don't interrupt a subtitle" {
   expect conversion.captions.map(caption => caption.rows[0][0].text) == ["HelloHello"]
   expect conversion.notices == [:disowned_times, :user_data(2), :reserved_block(3)]
   expect conversion.notices.map(notice => notice.needs_review()) == [false, false, true]
+  expect messages(conversion)[0]
+    == "the header marks the time codes as not meant for use, so check the timing"
 }
 
 test "a file that's cut short keeps what it has" {
@@ -90,4 +92,21 @@ test timing_line {
   22, 2 => "00:00:01.000 --> 00:00:02.000 line:88%"
   0, 3  => "00:00:01.000 --> 00:00:02.000 position:90% align:right"
   99, 0 => "00:00:01.000 --> 00:00:02.000"
+}
+
+test "a caption is placed by its first block, the header's grid and its own number of rows" {
+  blocks = [
+    SampleBlock { text: coded("c"), row: 2, justification: 3 },
+    SampleBlock { text: coded("a[8a8a]b[8a]"), extension: 0, row: 11, justification: 1 },
+  ]
+
+  (display, top_percent) = each(("1", 44), ("0", 82))
+  caption = convert(sample_file(blocks, SampleHeader { display, max_rows: "11" })).captions[0]
+  expect caption.top_percent == top_percent and caption.alignment == :left
+}
+
+test "a missing block at the end of the file needs review" {
+  conversion = convert(sample_file([hello()], SampleHeader { block_count: "00002" }))
+  expect conversion.notices == [:missing_blocks(2, 1)] and needs_review(conversion)
+  expect convert(sample_file([hello()], SampleHeader { block_count: "00001" })).notices == []
 }

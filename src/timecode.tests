@@ -4,7 +4,11 @@ fn timing(rate: FrameRate, start: Str, time_in: Str, time_out: Str) -> Timing {
   Timeline { rate, start: at(start) }.timing(at(time_in), at(time_out))
 }
 
-fn between(begin_ms: Int, end_ms: Int) -> Interval { Interval { begin_ms, end_ms } }
+fn between(begin_ms: Int, end_ms: Int) -> Interval {
+  require 0 <= begin_ms < end_ms
+
+  Interval { begin_ms, end_ms }
+}
 
 test "a time code is read with or without its frames" {
   expect at("10:02:03:04") == Timecode { hours: 10, minutes: 2, seconds: 3, frames: 4 }

@@ -13,11 +13,14 @@ diff expected piped.vtt
 
 cp in.stl original.stl
 ln -s in.stl link.vtt
-code=0
-"$PROGRAM" in.stl -o link.vtt 2> err || code=$?
-test "$code" = 2
-grep -q 'would overwrite' err
-cmp in.stl original.stl
+ln in.stl hard.vtt
+for out in link.vtt hard.vtt; do
+  code=0
+  "$PROGRAM" in.stl -o "$out" 2> err || code=$?
+  test "$code" = 2
+  grep -q 'would overwrite' err
+  cmp in.stl original.stl
+done
 
 # If the report of a dropped subtitle is lost, the exit code says so.
 if [ -c /dev/full ]; then
