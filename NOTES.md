@@ -46,6 +46,10 @@ Text
 - A teletext control code counts as a space. Runs of spaces become one, and empty rows are removed.
 - Each row begins white on black, in open subtitles too. Italics and underlining last across rows.
 
+Report
+- If the report can't be written, the captions still are, and the exit code is 3.
+- A control character in the file's name is shown as U+FFFD, so that each notice is one line.
+
 Styling and position
 - Colors are WebVTT's standard classes, such as `<c.yellow>` and `<c.bg_blue>`, and a STYLE block
   defines those in use. Teletext's green is `lime`. White on black is left to the player.

@@ -34,22 +34,47 @@ Each subtitle that's dropped, shortened or damaged is reported on standard error
 - Joining a program that's split over several disks. Each file is converted by itself.
 
 ## What's proved, and what's tested
-Proved, for every input:
-- Gathering blocks into subtitles loses and repeats none, never mixes subtitle numbers, and puts a
-  subtitle's blocks in order. That all of a subtitle's blocks end up together is only tested.
-- Each subtitle gives either one caption or one notice that it was dropped. Writing those out is
-  only tested.
-- Given a subtitle's time codes, the frame rate and the start, its times are the nearest
-  milliseconds, are never negative, and end after they begin. Sound times are rejected only if none
-  of the subtitle falls in the program. The user's start wins over the header's. Reading these
-  values from the file, and printing the times, are only tested.
-- Escaped text has no `<` or `>`, and the background chosen for a word is never its own color.
-- The converter's own code doesn't crash, short of running out of memory.
+Each of these is proved for every input, up to the point that's named.
 
-Only tested: accents (every accented letter of ISO 6937, against the GNU C library's answers), which
-words get which color, positions, the WebVTT syntax, and that the input is never overwritten. Whole
-conversions are compared with a simple model on generated subtitles, and the built program is run on
-the largest file that a header can describe, which takes under two seconds and about 200 MB.
+- **Nothing disappears silently.** Each block of the file is read or gets a notice. Each subtitle
+  gives one caption with its own words and times, or one notice with the true reason why it was
+  dropped and a quote of its words. One that's shortened, or has a gap in its extension numbers, no
+  last block, mixed times, a stray accent or an unknown byte gets a notice too, unless it's a
+  comment. The wording of the report's lines is only tested.
+- **A subtitle's blocks make one caption.** No block is lost or repeated, numbers are never mixed,
+  and the text is joined in order. Blocks that share a group and a number end up together, if their
+  extension numbers differ and either their times agree or the last block comes last. Where a file
+  reuses a number, a new subtitle begins only at a block that can't be the old one's. That two
+  subtitles with one number then get the right blocks is only tested.
+- **Each accent is on its letter, and each color on its words.** The decoded rows are exactly what
+  src/screen.stet describes, with backgrounds, italics, underlining and spaces. No word has a
+  background of its own color. Which character or accent a byte stands for is only tested, against
+  the GNU C library's answers, and composing the two is left to Stet's Unicode library.
+- **Times are right.** They're read from the subtitle's first block, measured from the user's start
+  or else the header's, and written as the nearest milliseconds at the header's frame rate. They're
+  never negative, and end after they begin. Sound times are rejected only if none of the subtitle
+  falls in the program, and one that begins after the start is never reported as before it. Reading
+  the text of `--start` is only tested.
+- **No text can break the WebVTT file.** After the heading and the STYLE block, the file is each
+  caption's cue, once and in time order, as src/syntax.stet describes. No row is empty, or has a
+  line break or an arrow, and escaped words read back as themselves. For this, each composed letter
+  is checked for control codes as it's made, and would be left uncomposed if it had one. The STYLE
+  block is only tested.
+- **No file crashes the conversion or keeps it from ending,** short of running out of memory. A
+  Latin file at 25 or 30 frames a second with a valid start is converted, whatever its blocks hold.
+  Which other headers are accepted is only tested.
+- **The input isn't overwritten.** No file is written but the output, and only after a check on each
+  run has found that it isn't the input. That the check sees through links is only tested.
+- **Exit code 0 or 1** means that the named file was converted with the given options, and that
+  writing each notice and the output succeeded. Code 0 also means that no notice calls for a review.
+  Which notices do, that the cues' bytes reach the output, and that a sound run exits with 0, are
+  only tested.
+
+Positions are only tested, apart from a proof that a caption's `line` leaves room for its rows if
+they can fit. The whole command's captions, report and exit code are compared with a simple model's
+on generated subtitles, with every style and frame rate, `--start`, `--past-midnight` and twelve
+kinds of flaw. Saving is tried with a kill, a power loss and a failing disk. The built program is
+run on the largest file that a header can describe, which takes under two seconds and about 200 MB.
 
 The test files were built from knowledge of the format. No broadcaster's file or video player was at
 hand to try.
