@@ -40,6 +40,8 @@ fn main() -> u8 {
 }
 
 fn run(options: Options) -> Exit {
+  claim before io.save_or_print(target, _) { target == options.out?.path() }
+
   // Nothing is saved until the output has been found not to be the input.
   claim before io.save_or_print(target, _) {
     if target is some(path) {
