@@ -55,6 +55,11 @@ test "subtitles that reuse a number stay apart" {
   expect texts(blocks) == ["a", "b", "cd"]
 }
 
+test "a long subtitle keeps its first block, after another with the same number and times" {
+  blocks = [piece(0, 0xff, "EXIT"), piece(0, 0, "This way, "), piece(0, 0xff, "please")]
+  expect texts(blocks) == ["EXIT", "This way, please"]
+}
+
 type BlockCount = u8 where 1 <= it <= 4
 
 test "whole subtitles stay apart, however their numbers repeat" (plan: List<(Bool, BlockCount)>) {
