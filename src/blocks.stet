@@ -157,6 +157,23 @@ spec fn has_no_room_for(subtitle: Subtitle, block: Block) -> Bool {
   }
 }
 
+// The file has one subtitle after another, each with its blocks together and in order.
+spec fn is_in_order(blocks: [Block]) -> Bool {
+  every at, block in blocks {
+    block.extension == 0xff
+      or (at + 1 < blocks.size
+        and blocks[at + 1].id == block.id
+        and same_times(blocks[at + 1], block)
+        and blocks[at + 1].extension > block.extension)
+  }
+}
+
+// The subtitles are these blocks, cut after each one that's marked as the last.
+spec fn are_cut_from(subtitles: [Subtitle], blocks: [Block]) -> Bool {
+  subtitles.flat_map(subtitle => subtitle.blocks) == blocks
+    and every subtitle in subtitles { subtitle.blocks[subtitle.blocks.size - 1].extension == 0xff }
+}
+
 // Gathers the blocks of each subtitle, even if they're apart or out of order.
 pub fn assemble(blocks: [Block]) -> List<Subtitle> {
   // No block is lost or repeated.
@@ -173,6 +190,9 @@ pub fn assemble(blocks: [Block]) -> List<Subtitle> {
       }
     }
   }
+
+  // Subtitles that are written in order keep their own blocks, whatever their numbers and times.
+  claim if is_in_order(blocks) { are_cut_from(result, blocks) }
 
   // Where a file reuses a number, a new subtitle begins only at a block that can't be the old
   // one's.

@@ -76,6 +76,36 @@ test "whole subtitles stay apart, however their numbers repeat" (plan: List<(Boo
   expect texts(blocks) == expected
 }
 
+data Planned { is_odd: Bool, is_late: Bool, count: BlockCount }
+
+test "whole subtitles stay apart, even with the same times and another's blocks among them" (
+  plan: List<Planned>,
+  is_interleaved: Bool,
+) {
+  var blocks = List<Block>(), expected = List<List<Block>>()
+  for serial, planned in plan {
+    own = List.filled_by(planned.count, index => {
+      extension = if index == planned.count - 1 { 0xff } else { u8(index) }
+      piece(
+        if planned.is_odd { 1 } else { 0 },
+        extension,
+        "{serial}",
+        if planned.is_late { 5 } else { 1 },
+      )
+    })
+
+    for block in own {
+      blocks.push(block)
+      if is_interleaved { blocks.push(piece(9, 0xff, "other")) }
+    }
+
+    expected.push(own)
+  }
+
+  gathered = assemble(blocks).filter(subtitle => subtitle.first().id.number != 9)
+  expect gathered.map(subtitle => subtitle.blocks) == expected
+}
+
 test "a comment or another group doesn't continue a subtitle" {
   text = coded("x")
   other = parsed(each(SampleBlock { text, comment: 1 }, SampleBlock { text, group: 1 }))
