@@ -33,7 +33,8 @@ Damage
   ends before it begins counts as damage even if that end is before the program's start.
 - Blocks with the same group and number are joined even if they're apart or out of order, and the
   first one's times and position are used. A block begins a new subtitle if its extension number is
-  already taken, or if the last block has been seen and the times differ.
+  already taken. Once the last block has been seen, it also does if the times differ, or if another
+  last block with the same number and times is still to come.
 - A subtitle with a missing block, or in a block that's cut short, keeps the text that it has.
 - A block with a reserved extension number is skipped.
 - A file with fewer blocks than its header promises is reported. Any extra blocks are just read.

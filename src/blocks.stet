@@ -100,20 +100,45 @@ fn Subtitle.has_extension(self, extension: u8) -> Bool {
   @blocks.any(block => block.extension == extension)
 }
 
-// Some tools reuse numbers, so once a subtitle has its last block, the number isn't enough.
-fn Subtitle.is_continued_by(self, block: Block) -> Bool {
+// Some tools reuse numbers, so once a subtitle has its last block, the number isn't enough. A late
+// block needs the same times too, and no other last block to lead up to.
+fn Subtitle.is_continued_by(self, block: Block, has_end_ahead: Bool) -> Bool {
   block.id == @first().id
     and not @has_extension(block.extension)
-    and (not @has_extension(last_extension) or block.has_times_of(@first()))
+    and (not @has_extension(last_extension) or (block.has_times_of(@first()) and not has_end_ahead))
 }
 
 fn Subtitle.add(edit self, block: Block) {
   require block.id == @first().id
   proved require every each in @blocks { each.extension != block.extension }
   claim is_permutation(@blocks, old @blocks + [block])
+  claim if (old self).final_block().extension < block.extension { @blocks == old @blocks + [block] }
 
   @blocks.push(block)
   @blocks.sort_by(each => each.extension)
+}
+
+// Only their order tells apart two subtitles that share this.
+data Label { id: Id, time_in: Timecode, time_out: Timecode }
+
+fn Block.label(self) -> Label { Label { id: @id, time_in: @time_in, time_out: @time_out } }
+
+// Returns the furthest position at which each label has a last block.
+fn find_ends(blocks: [Block]) -> Map<Label, Int> {
+  claim every label, end in result {
+    0 <= end < blocks.size and blocks[end].extension == 0xff and blocks[end].label() == label
+  }
+
+  claim every at, block in blocks {
+    if block.extension == 0xff { result.get(block.label()) is some(end) and end >= at }
+  }
+
+  var ends = Map<Label, Int>()
+  for at, block in blocks {
+    if block.extension == last_extension { ends[block.label()] = at }
+  }
+
+  ends
 }
 
 // The blocks that have this id each have their own extension number, and either they all have the
@@ -138,22 +163,35 @@ pub spec fn same_times(a: Block, b: Block) -> Bool {
   a.time_in == b.time_in and a.time_out == b.time_out
 }
 
-spec fn splits_have_reasons(subtitles: [Subtitle]) -> Bool {
+spec fn splits_have_reasons(subtitles: [Subtitle], blocks: [Block]) -> Bool {
   every later in 0..subtitles.size {
     every earlier in 0..later {
       id = subtitles[later].blocks[0].id
       if subtitles[earlier].blocks[0].id == id
           and every between in earlier + 1..later { subtitles[between].blocks[0].id != id } {
-        any block in subtitles[later].blocks { has_no_room_for(subtitles[earlier], block) }
+        any block in subtitles[later].blocks { has_no_room_for(subtitles[earlier], block, blocks) }
       }
     }
   }
 }
 
-spec fn has_no_room_for(subtitle: Subtitle, block: Block) -> Bool {
+spec fn has_no_room_for(subtitle: Subtitle, block: Block, blocks: [Block]) -> Bool {
   any own in subtitle.blocks {
     own.extension == block.extension
       or (own.extension == 0xff and not same_times(block, subtitle.blocks[0]))
+      or (own.extension == 0xff
+        and any at, each in blocks { each == block and ends_later(blocks, at) })
+  }
+}
+
+// Further on in the file is a last block with this one's id and times.
+spec fn ends_later(blocks: [Block], at: Int) -> Bool {
+  require 0 <= at < blocks.size
+
+  any later in at + 1..blocks.size {
+    blocks[later].extension == 0xff
+      and blocks[later].id == blocks[at].id
+      and same_times(blocks[later], blocks[at])
   }
 }
 
@@ -171,7 +209,25 @@ spec fn is_in_order(blocks: [Block]) -> Bool {
 // The subtitles are these blocks, cut after each one that's marked as the last.
 spec fn are_cut_from(subtitles: [Subtitle], blocks: [Block]) -> Bool {
   subtitles.flat_map(subtitle => subtitle.blocks) == blocks
-    and every subtitle in subtitles { subtitle.blocks[subtitle.blocks.size - 1].extension == 0xff }
+    and every subtitle in subtitles { subtitle.final_block().extension == 0xff }
+}
+
+spec fn Subtitle.final_block(self) -> Block { @blocks[@blocks.size - 1] }
+
+proof fn ordered_blocks_end(blocks: [Block], at: Int) {
+  require 0 <= at < blocks.size
+  claim if is_in_order(blocks) and blocks[at].extension != 0xff { ends_later(blocks, at) }
+  decreases blocks.size - at
+
+  if at + 1 < blocks.size { ordered_blocks_end(blocks, at + 1) }
+}
+
+proof fn last_one_grows(earlier: [Subtitle], later: [Subtitle], block: Block) {
+  require earlier.size == later.size > 0
+  require earlier[..earlier.size - 1] == later[..later.size - 1]
+  require later[later.size - 1].blocks == earlier[earlier.size - 1].blocks + [block]
+  claim later.flat_map(subtitle => subtitle.blocks)
+    == earlier.flat_map(subtitle => subtitle.blocks) + [block]
 }
 
 // Gathers the blocks of each subtitle, even if they're apart or out of order.
@@ -195,12 +251,24 @@ pub fn assemble(blocks: [Block]) -> List<Subtitle> {
   claim if is_in_order(blocks) { are_cut_from(result, blocks) }
 
   // Where a file reuses a number, a new subtitle begins only at a block that can't be the old
-  // one's.
-  claim splits_have_reasons(result)
+  // one's, or that comes between the old one's last block and another.
+  claim splits_have_reasons(result, blocks)
 
+  ends = find_ends(blocks)
   var subtitles = List<Subtitle>(), latest = Map<Id, Int>()
   for at, block in blocks {
-    invariant splits_have_reasons(subtitles)
+    invariant splits_have_reasons(subtitles, blocks)
+    invariant if is_in_order(blocks) {
+      subtitles.flat_map(subtitle => subtitle.blocks) == blocks[..at]
+        and (every index in 0..subtitles.size - 1 {
+          subtitles[index].final_block().extension == 0xff
+        })
+        and (at == 0
+          or (subtitles.size > 0
+            and subtitles[subtitles.size - 1].final_block() == blocks[at - 1]
+            and latest.get(blocks[at - 1].id) == subtitles.size - 1))
+    }
+
     invariant every id, index in latest {
       every later in index + 1..subtitles.size { subtitles[later].blocks[0].id != id }
     }
@@ -214,8 +282,23 @@ pub fn assemble(blocks: [Block]) -> List<Subtitle> {
       every each in subtitle.blocks { blocks[..at].has(each) }
     }
 
-    if latest.get(block.id) is some(index) and subtitles[index].is_continued_by(block) {
+    has_end_ahead = ends.get(block.label()) is some(end) and end > at
+    prove has_end_ahead == ends_later(blocks, at)
+    proof ordered_blocks_end(blocks, at)
+    if latest.get(block.id) is some(index)
+        and subtitles[index].is_continued_by(block, has_end_ahead) {
+      prove if is_in_order(blocks) { subtitles[index].final_block().extension != 0xff }
+      prove if is_in_order(blocks) {
+        index == subtitles.size - 1 and subtitles[index].final_block().extension < block.extension
+      }
+
+      spec earlier = subtitles
       subtitles[index].add(block)
+      prove if is_in_order(blocks) {
+        subtitles.flat_map(subtitle => subtitle.blocks) == blocks[..at] + [block]
+      } by {
+        last_one_grows(earlier, subtitles, block)
+      }
     } else {
       latest[block.id] = subtitles.size
       subtitles.push(Subtitle { blocks: [block] })
