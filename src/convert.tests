@@ -41,6 +41,16 @@ test "blocks that disagree get the first one's times" {
   expect conversion.notices is [:subtitle(:mixed_times, _, _)]
 }
 
+test "a subtitle with only some blocks marked as a comment needs review" {
+  first_marked = each(u8(0), 1)
+  pieces = [u8(0), 1, 0xff].map(extension => {
+    is_comment = extension != 0xff and extension >= first_marked
+    SampleBlock { ..hello(), extension, comment: if is_comment { 1 } else { 0 } }
+  })
+
+  expect needs_review(convert(sample_file(pieces)))
+}
+
 test "the user's start replaces the header's, even a broken one" {
   file = sample_file([hello()], SampleHeader { start: each("10000000", "", "99999999") })
   expect convert(file, Timecode.read("09:00:00:05")).captions[0].shown.begin_ms == 3_600_800
