@@ -57,9 +57,10 @@ pub spec fn has_drops(drop_notices: [Notice], subtitles: [Subtitle], timeline: T
   }
 }
 
-// What has to be said of a subtitle besides a drop. A comment's damage affects no caption.
+// What has to be said of a subtitle besides a drop. A comment's missing block may be in a caption,
+// or the comment may be a caption's missing block. Its other damage affects no caption.
 pub spec fn calls_for(remark: Remark, subtitle: Subtitle, timeline: Timeline) -> Bool {
-  if subtitle.blocks[0].id.is_comment { return false }
+  if subtitle.blocks[0].id.is_comment and remark != :incomplete { return false }
   if remark == :clipped {
     return words(subtitle).size > 0 and timing(subtitle, timeline) is :clipped(_)
   }

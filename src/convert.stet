@@ -52,6 +52,13 @@ pub fn convert(file: [u8], start: Timecode? = none, is_past_midnight: Bool = fal
     }
   }
 
+  // No part of a subtitle is passed off as the whole, whether it's kept or dropped.
+  claim if succeeds {
+    every subtitle in blocks.assemble(read_body(file[1024..], header.parse(file)).text_blocks) {
+      subtitle.is_complete() or result.notices.any(notice => notice.needs_review())
+    }
+  }
+
   // What's noticed about the blocks is passed on.
   claim if succeeds {
     every notice in read_body(file[1024..], header.parse(file)).notices {

@@ -51,6 +51,19 @@ test "a subtitle with only some blocks marked as a comment needs review" {
   expect needs_review(convert(sample_file(pieces)))
 }
 
+type Bit = u8 where it <= 1
+type Marks = List<(Bit, Bit, Bit)> where 1 <= it.size <= 5
+
+test "a subtitle needs review unless its blocks agree on whose they are" (marks: Marks) {
+  pieces = List.filled_by(marks.size, index => {
+    (group, number, comment) = marks[index]
+    extension = if index == marks.size - 1 { 0xff } else { u8(index) }
+    SampleBlock { ..hello(), extension, group, number, comment }
+  })
+
+  expect needs_review(convert(sample_file(pieces))) == marks.any(mark => mark != marks[0])
+}
+
 test "the user's start replaces the header's, even a broken one" {
   file = sample_file([hello()], SampleHeader { start: each("10000000", "", "99999999") })
   expect convert(file, Timecode.read("09:00:00:05")).captions[0].shown.begin_ms == 3_600_800
