@@ -36,6 +36,8 @@ Damage
   already taken. Once the last block has been seen, it also does if the times differ, or if another
   last block with the same number and times is still to come.
 - A subtitle with a missing block, or in a block that's cut short, keeps the text that it has.
+- Blocks that are marked as a comment aren't joined to those that aren't. A comment with a missing
+  block counts as damage, since the rest of it may have become a caption.
 - A block with a reserved extension number is skipped.
 - A file with fewer blocks than its header promises is reported. Any extra blocks are just read.
 - An unknown byte is shown as U+FFFD, and an accent at the end of a row is shown by itself.

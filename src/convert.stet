@@ -190,8 +190,11 @@ fn Conversion.add(edit self, subtitle: Subtitle) {
   decoded = teletext.decode(subtitle.text())
   prove decoded.rows.is_empty() == (account.words(subtitle).size == 0)
 
-  // A comment's text may be in any encoding, and no damage to it affects the captions.
-  if first.id.is_comment { return @tell(:comment, subtitle, decoded) }
+  // A comment's text may be in any encoding. But if it lacks a block, that may be in a caption.
+  if first.id.is_comment {
+    if not subtitle.is_complete() { @tell(:incomplete, subtitle, decoded) }
+    return @tell(:comment, subtitle, decoded)
+  }
 
   prove every remark: Remark {
     find_damage(subtitle, decoded).has(remark) == account.has_damage(remark, subtitle)
