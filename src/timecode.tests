@@ -52,3 +52,9 @@ test "past midnight, times over twelve hours before the start are the next day's
   expect late.timing(at("23:58:00"), at("23:58:05")) == :before_start
   expect timing(25, "23:59:00", "00:00:02", "00:00:03") == :before_start
 }
+
+test "a program that starts at midnight has its line-up on the day before" {
+  night = Timeline { rate: 25, start: at("00:00:00"), is_past_midnight: true }
+  expect night.timing(at("23:59:50"), at("23:59:55")) == :before_start
+  expect night.timing(at("23:59:59"), at("00:00:02")) == :clipped(between(0, 2000))
+}
