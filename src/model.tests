@@ -74,6 +74,8 @@ table Rate    | fps: Int {
 
 table Slot        | seconds: Int {
   morning         | 36_000
+  midnight        | 0
+  just_after      | 1
   early           | 5
   nearly_midnight | 86_398
 }
@@ -95,7 +97,7 @@ fn Program.start(self) -> Int { @slot.seconds * @rate.fps + @start_frame }
 fn Program.day(self) -> Int { 86_400 * @rate.fps }
 
 fn Program.time_code(self, from_start: Int) -> [u8; 4] {
-  frames = (@start() + from_start) % @day()
+  frames = (@start() + from_start).floor_mod(@day())
   seconds = frames / @rate.fps
   [u8(seconds / 3600), u8(seconds / 60 % 60), u8(seconds % 60), u8(frames % @rate.fps)]
 }
@@ -192,10 +194,10 @@ fn Program.command(self) -> Text {
   command
 }
 
-// Without --past-midnight, a time after midnight is taken for one early on the same day.
+// Without --past-midnight, a time on another day is taken for one on the start's day.
 fn Program.understood(self, from_start: Int) -> Int {
-  is_misread = @start() + from_start >= @day() and not @has_past_midnight
-  if is_misread { from_start - @day() } else { from_start }
+  if @has_past_midnight { return from_start }
+  (@start() + from_start).floor_mod(@day()) - @start()
 }
 
 fn expected_time(frames: Int, rate: Int) -> Text {

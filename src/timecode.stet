@@ -70,6 +70,12 @@ spec fn Timeline.offset(self, time: Timecode) -> Int {
   if @is_past_midnight and frames < -43_200 * @rate { frames + 86_400 * @rate } else { frames }
 }
 
+// How many frames a clock that shows `from` runs for until it shows `to`.
+spec fn Timeline.wait(self, from: Timecode, to: Timecode) -> Int {
+  frames = to.frame_count(@rate) - from.frame_count(@rate)
+  if frames < 0 { frames + 86_400 * @rate } else { frames }
+}
+
 spec fn Timeline.is_nearest_ms(self, ms: Int, time: Timecode) -> Bool {
   -@rate <= 2 * (ms * @rate - 1000 * @offset(time)) <= @rate
 }
@@ -85,6 +91,16 @@ pub fn Timeline.timing(self, time_in: Timecode, time_out: Timecode) -> Timing {
 
   // A subtitle that begins during the program is never passed off as one from before it.
   claim if @offset(time_in) > 0 { result is not :before_start }
+
+  // Wherever midnight falls, a subtitle that ends in the twelve hours before the start isn't shown,
+  // and one of under twelve hours that ends in the twelve after it is.
+  spec half_day = 43_200 * @rate
+  claim if @is_past_midnight and both_exist and @start.exists_at(@rate) {
+    (if @wait(time_out, @start) < half_day { result is :before_start | :no_duration })
+      and (if 0 < @wait(@start, time_out) < half_day and 0 < @wait(time_in, time_out) < half_day {
+        result is :whole(_) | :clipped(_)
+      })
+  }
 
   claim if result is :whole(shown) {
     @is_nearest_ms(shown.begin_ms, time_in) and @is_nearest_ms(shown.end_ms, time_out)
