@@ -8,8 +8,9 @@ accents, colors, italics, underlining and position, and measures times from the 
     out/stl2vtt examples/demo.stl -o tmp/demo.vtt      # saves them, all or nothing
     out/stl2vtt examples/demo.stl --start 09:59:30:00  # overrides the header's program start
 
-If a program's time codes run through 00:00:00:00, add `--past-midnight`. Times more than twelve
-hours before the start then count as the next day's.
+If a file's time codes run through 00:00:00:00, before the start or after it, add `--past-midnight`.
+Each time then counts as being on the day that puts it within twelve hours of the start, so the
+option doesn't suit a program that's longer than that.
 
 Each subtitle that's dropped, shortened or damaged is reported on standard error, with its text:
 

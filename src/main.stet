@@ -20,7 +20,7 @@ data Options {
   file: cli.File,       // the subtitle file
   out: cli.File?,       // where to save the captions, in place of standard output
   start: Timecode?,     // the time code at which the program starts, in place of the header's
-  past_midnight: Bool,  // count times over 12 hours before the start as the next day's
+  past_midnight: Bool,  // put each time on the day that's within 12 hours of the start
 }
 
 Options is cli.Cli {

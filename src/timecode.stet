@@ -67,7 +67,8 @@ spec fn Timeline.offset(self, time: Timecode) -> Int {
     + 60 * (Int(time.minutes) - @start.minutes)
     + (Int(time.seconds) - @start.seconds)
   frames = seconds * @rate + (Int(time.frames) - @start.frames)
-  if @is_past_midnight and frames < -43_200 * @rate { frames + 86_400 * @rate } else { frames }
+  if not @is_past_midnight or -43_200 * @rate <= frames <= 43_200 * @rate { return frames }
+  if frames < 0 { frames + 86_400 * @rate } else { frames - 86_400 * @rate }
 }
 
 // How many frames a clock that shows `from` runs for until it shows `to`.
@@ -124,9 +125,11 @@ pub fn Timeline.timing(self, time_in: Timecode, time_out: Timecode) -> Timing {
 
 fn Timeline.frames_to(self, time: Timecode) -> Int {
   frames = time.frame_count(@rate) - @start.frame_count(@rate)
+  if not @is_past_midnight { return frames }
+
+  // The time is on whichever day puts it nearest to the start.
   day = 24 * 60 * 60 * @rate
-  is_next_day = @is_past_midnight and frames < -day / 2
-  if is_next_day { frames + day } else { frames }
+  if frames < -day / 2 { frames + day } else if frames > day / 2 { frames - day } else { frames }
 }
 
 // Rounding comes after the start has been subtracted, so that a time is rounded only once.
