@@ -85,6 +85,14 @@ test "a refusal exits with 2, and changes no file" with scenarios {
   })
 }
 
+test "a refusal is one line, whatever is in the file's name" with scenarios {
+  name = "a\nb\u{1b}[8m"
+  scenarios.run(main, autostart: false, files: [(name, "short")], () => {
+    expect run_command("'{name}'")
+      == refusal("a\u{fffd}b\u{fffd}[8m: {header.Refusal.too_short.message}")
+  })
+}
+
 test "output that can't be saved exits with 3" with scenarios {
   with_input(program_file(), () => {
     result = run_command("in -o missing/out.vtt")
