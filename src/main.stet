@@ -110,7 +110,7 @@ fn print_report(name: Str, conversion: Conversion) -> Bool {
   print_line(name, "{kept}, {dropped} dropped (start {timeline.start}, {timeline.rate} fps)")
 }
 
-// Each line names the file, so that the reports of a whole archive can share one log.
+// Each message is one line, so that the reports of a whole archive can share one log.
 // `io.print_error` wouldn't do, since it ignores a write that fails.
 fn print_line(name: Str, message: Str) -> Bool {
   claim result == Stderr.write returned :done
@@ -124,6 +124,6 @@ fn lose_output(error: io.Error) -> Exit {
 }
 
 fn stop(exit: Exit, message: Str) -> Exit {
-  io.print_error("{program}: {message}")
+  _ = print_line(program, message)  // If this is lost, the exit code still tells of a failure.
   exit
 }
