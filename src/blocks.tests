@@ -76,6 +76,12 @@ test "whole subtitles stay apart, however their numbers repeat" (plan: List<(Boo
   expect texts(blocks) == expected
 }
 
+fn whole(number: u16, count: BlockCount, text: Str, second: u8) -> List<Block> {
+  List.filled_by(count, index => {
+    piece(number, if index == count - 1 { 0xff } else { u8(index) }, text, second)
+  })
+}
+
 data Planned { is_odd: Bool, is_late: Bool, count: BlockCount }
 
 test "whole subtitles stay apart, even with the same times and another's blocks among them" (
@@ -84,16 +90,8 @@ test "whole subtitles stay apart, even with the same times and another's blocks 
 ) {
   var blocks = List<Block>(), expected = List<List<Block>>()
   for serial, planned in plan {
-    own = List.filled_by(planned.count, index => {
-      extension = if index == planned.count - 1 { 0xff } else { u8(index) }
-      piece(
-        if planned.is_odd { 1 } else { 0 },
-        extension,
-        "{serial}",
-        if planned.is_late { 5 } else { 1 },
-      )
-    })
-
+    number: u16 = if planned.is_odd { 1 } else { 0 }
+    own = whole(number, planned.count, "{serial}", if planned.is_late { 5 } else { 1 })
     for block in own {
       blocks.push(block)
       if is_interleaved { blocks.push(piece(9, 0xff, "other")) }
@@ -104,6 +102,18 @@ test "whole subtitles stay apart, even with the same times and another's blocks 
 
   gathered = assemble(blocks).filter(subtitle => subtitle.first().id.number != 9)
   expect gathered.map(subtitle => subtitle.blocks) == expected
+}
+
+test "if subtitles with one number and their own times get the wrong blocks, it's noticed" (
+  counts: [BlockCount; 3],
+  seed: u64,
+) {
+  meant = List.filled_by(3, second => whole(0, counts[second], "", u8(second)))
+  var blocks = meant.flat_map(own => own), rng = random.new(seed)
+  rng.shuffle(edit blocks)
+  subtitles = assemble(blocks)
+  expect subtitles.all(subtitle => meant.has(subtitle.blocks))
+    == subtitles.all(subtitle => subtitle.is_complete() and subtitle.agrees_on_times())
 }
 
 test "a comment or another group doesn't continue a subtitle" {
