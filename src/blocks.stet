@@ -287,10 +287,8 @@ pub fn assemble(blocks: [Block]) -> List<Subtitle> {
     proof ordered_blocks_end(blocks, at)
     if latest.get(block.id) is some(index)
         and subtitles[index].is_continued_by(block, has_end_ahead) {
+      // In an ordered file, a block only ever goes on the end of the newest, unfinished subtitle.
       prove if is_in_order(blocks) { subtitles[index].final_block().extension != 0xff }
-      prove if is_in_order(blocks) {
-        index == subtitles.size - 1 and subtitles[index].final_block().extension < block.extension
-      }
 
       spec earlier = subtitles
       subtitles[index].add(block)

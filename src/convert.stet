@@ -127,6 +127,8 @@ fn read_body(body: [u8], head: Header) -> Body {
   var text_blocks = List<Block>(), notices = List<Notice>(), position = 0
   for bytes in body.chunks(blocks.size) {
     invariant 0 <= position <= pieces(body).size and _rest.remaining() == pieces(body)[position..]
+
+    // The text blocks so far are those of the pieces so far.
     invariant are_read_from(
       text_blocks,
       pieces(body)[..position].filter(piece => holds_text(piece)),
