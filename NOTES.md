@@ -9,6 +9,19 @@
   time, so it is dropped and reported like one that ends earlier.
 - **Is a subtitle from 10:05:00:00 to 00:00:00:00 early, or damaged?** It ends before the start, but
   words that belong in the program are lost. So it's reported as damage, and the exit code is 1.
+- **Should a file that seems to cross midnight exit with 1 without `--past-midnight`?** With a start
+  of 23:30:00:00, the subtitles after midnight are reported as before the start, and the code is 0
+  unless one spans midnight. With a start of 00:00:00:00, one at 23:59:50:00 is kept, 24 hours late.
+- **Should a start that looks wrong be reported?** If the header says 00:00:00:00 and the subtitles
+  begin at 10:00:00:00, every caption is ten hours late, with no report and exit code 0.
+- **Should these exit with 1?** A file with no blocks or only comments, and one whose header marks
+  its time codes as not meant for use, exit with 0.
+- **Should a color last across rows in open subtitles?** It ends with its row, as in teletext, so a
+  tool that sets it once for a subtitle gets a white second row.
+- **Is a block ever padded with 0x00 or spaces?** The format pads with 0x8F, so the others are read as
+  text. In a long subtitle, 0x00 turns the next block black, and a space takes a waiting accent.
+- **Is a last block with other times its own subtitle?** It's joined to an unfinished one with its
+  number, and reported. If the file reuses numbers and lost a block, its words show at the wrong time.
 
 ## Rules that must always hold
 1. Nothing disappears silently: each subtitle becomes a caption, or the report says why it didn't.
@@ -51,7 +64,7 @@ Text
 
 Report
 - If the report can't be written, the captions still are, and the exit code is 3.
-- A control character in the file's name is shown as U+FFFD, so that each notice is one line.
+- A control character in the file's name is replaced, so that each notice or refusal is one line.
 
 Styling and position
 - Colors are WebVTT's standard classes, such as `<c.yellow>` and `<c.bg_blue>`, and a STYLE block
